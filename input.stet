@@ -1,0 +1,53 @@
+// The instrumented sources, as an adaptor sees them.
+
+import ./ledger { Ledger, Pull }
+import ./source { Source }
+
+// An adaptor that catches this many cut-offs in one request is taken to be in an endless loop.
+const ignored_cut_off_limit = 10_000
+
+// A pull fails with this once its request has gone over the pull limit. Let it pass.
+pub data CutOff {}
+
+CutOff is Shown {
+  fn text(self) -> Text { "the adaptor went over its pull limit" }
+}
+
+// The sources that an adaptor reads. It's unique because pulls from a copy wouldn't be recorded.
+pub unique type Input<Item: Owned + Copy> { sources: List<Source<Item>>, ledger: Ledger }
+
+internal fn Input.new(sources: [Source<Item>], pull_limit: Size) -> Input<Item> {
+  Input { sources, ledger: Ledger(sources.map(source => source.size()), pull_limit) }
+}
+
+pub fn Input.source_count(self) -> Size { @sources.size }
+
+// Takes the next item from a source, or returns none if that source has ended.
+pub fn Input.pull(edit self, source: Size = 0) -> Item? fails CutOff {
+  require source < @source_count()
+
+  claim @ledger.charged.size == old @ledger.charged.size + 1
+  claim @ledger.charged[..@ledger.charged.size - 1] == old @ledger.charged
+  claim @ledger.charged.last() is some(last) and last.source == source
+  claim fails == @ledger.is_cut_off()
+
+  match @ledger.charge(source) {
+    :item(position) => @sources[source].item(position)
+    :end | :after_end => none
+    :refused => {
+      if @ledger.refusals > ignored_cut_off_limit {
+        panic("the adaptor keeps catching CutOff and pulling again, so it can't be stopped")
+      }
+
+      fail CutOff {}
+    }
+  }
+}
+
+// As an iterator, an Input is its first source. So steps that are written for any Iterator can be
+// checked as they are.
+pub Input<Item: Owned + Copy> is Iterator {
+  fn next(edit self) -> Item? fails CutOff { @pull() }
+}
+
+internal fn Input.close_request(edit self) -> List<Pull> { @ledger.close_request() }

@@ -1,0 +1,30 @@
+fn square(position: Size) -> Int { position * position }
+
+test "each source is read in order, at its own pace" {
+  var input = Input([Source.finite([7]), Source.endless(square)], 9)
+  expect input.pull(1) == 0 and input.pull(1) == 1
+  expect input.pull() == 7
+  expect input.pull(1) == 4
+  expect input.pull() is none and input.pull() is none
+  expect input.close_request().map(pull => pull.source) == [1, 1, 0, 1, 0, 0]
+}
+
+test "the pull that goes over the limit fails" {
+  var input = Input([Source.endless(square)], 1)
+  expect input.pull() == 0
+  expect input.pull() fails CutOff {}
+}
+
+fn first_over<S: Iterator of Int>(edit numbers: S, floor: Int) -> Int? {
+  while numbers.next() is some(number) {
+    if number > floor { return number }
+  }
+
+  none
+}
+
+test "code that is written for any iterator has its pulls recorded" {
+  var input = Input([Source.endless(square)], 9)
+  expect first_over(edit input, 5) == 9
+  expect input.close_request().size == 4
+}

@@ -1,0 +1,32 @@
+// Describes the input that an adaptor is checked on. A Source never changes as it's read, so each
+// run can start again from the same one.
+
+type Items<Item: Owned> = listed(List<Item>) | endless(fn(Size) -> Item)
+
+// One sequence of input.
+pub type Source<Item: Owned + Copy> { items: Frozen<Items<Item>> }
+
+// A source that gives these items, and then ends.
+pub fn Source.finite(take items: List<Item>) -> Source<Item> {
+  Source { items: Frozen.of(:listed(items)) }
+}
+
+// A source that gives item_at(0), item_at(1) and so on, and never ends.
+pub fn Source.endless(take item_at: fn(Size) -> Item) -> Source<Item> {
+  Source { items: Frozen.of(:endless(item_at)) }
+}
+
+// The number of items, or none if the source is endless.
+internal fn Source.size(self) -> Size? {
+  match @items.value {
+    :listed(items) => items.size
+    :endless(_) => none
+  }
+}
+
+internal fn Source.item(self, position: Size) -> Item {
+  match @items.value {
+    :listed(items) => items[position]
+    :endless(item_at) => item_at(position)
+  }
+}
