@@ -7,10 +7,13 @@ import ./source { Source }
 const ignored_cut_off_limit = 10_000
 
 // A pull fails with this once its request has gone over the pull limit. Let it pass.
-pub data CutOff {}
+// Its field is private so that an adaptor can't make one up.
+pub type CutOff { pull_limit: Size }
 
 CutOff is Shown {
-  fn text(self) -> Text { "the adaptor went over its pull limit" }
+  fn text(self) -> Text {
+    "a request went over its limit of {@pull_limit.with_noun("pull", "pulls")}"
+  }
 }
 
 // The sources that an adaptor reads. It's unique because pulls from a copy wouldn't be recorded.
@@ -39,7 +42,7 @@ pub fn Input.pull(edit self, source: Size = 0) -> Item? fails CutOff {
         panic("the adaptor keeps catching CutOff and pulling again, so it can't be stopped")
       }
 
-      fail CutOff {}
+      fail CutOff { pull_limit: @ledger.pull_limit }
     }
   }
 }
@@ -49,5 +52,7 @@ pub fn Input.pull(edit self, source: Size = 0) -> Item? fails CutOff {
 pub Input<Item: Owned + Copy> is Iterator {
   fn next(edit self) -> Item? fails CutOff { @pull() }
 }
+
+internal fn Input.is_cut_off(self) -> Bool { @ledger.is_cut_off() }
 
 internal fn Input.close_request(edit self) -> List<Pull> { @ledger.close_request() }

@@ -12,7 +12,7 @@ test "each source is read in order, at its own pace" {
 test "the pull that goes over the limit fails" {
   var input = Input([Source.endless(square)], 1)
   expect input.pull() == 0
-  expect input.pull() fails CutOff {}
+  expect input.pull() fails CutOff { pull_limit: 1 }
 }
 
 fn first_over<S: Iterator of Int>(edit numbers: S, floor: Int) -> Int? {

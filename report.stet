@@ -1,0 +1,54 @@
+// Judges a recorded run.
+
+import ./ledger { Pull }
+import ./run { Answer, Step }
+
+pub type Fault =
+  // The request went over the pull limit.
+  | cut_off(pull_limit: Size)
+  // It pulled on a source that had already said that it had ended.
+  | pull_after_end(source: Size, count: Size)
+  // It gave an item, though an earlier request had said that there were no more.
+  | item_after_end
+
+// A fault, and the position of the request that it belongs to.
+pub data Finding { request: Size, fault: Fault }
+
+// One request for an output, with the pulls that are charged to it.
+pub data Request<Out: Owned> { answer: Answer<Out>, pulls: List<Pull> }
+
+pub data Report<Out: Owned> { requests: List<Request<Out>>, findings: List<Finding> }
+
+pub fn Report.passed(self) -> Bool { @findings.is_empty() }
+
+// Whether the adaptor said that it was done. If it didn't, its behavior at the end wasn't checked.
+pub fn Report.reached_end(self) -> Bool { @requests.any(request => request.answer is :done) }
+
+pub fn Report.outputs<Out: Owned + Copy>(self) -> List<Out> {
+  @requests.filter_map(request => if request.answer is :item(item) { some(item) } else { none })
+}
+
+internal fn Report.new(
+  take requests: List<Request<Out>>,
+  source_count: Size,
+  pull_limit: Size,
+) -> Report<Out> {
+  var findings = List<Finding>(), has_ended = false
+  for index, request in requests {
+    var faults = List<Fault>()
+    match request.answer {
+      :item(_) => if has_ended { faults.push(:item_after_end) }
+      :done => has_ended = true
+      :cut_off => faults.push(:cut_off(pull_limit))
+    }
+
+    for source in 0..source_count {
+      count = request.pulls.count(pull => pull == Pull { source, outcome: :after_end })
+      if count > 0 { faults.push(:pull_after_end(source, count)) }
+    }
+
+    for fault in faults { findings.push(Finding { request: index, fault }) }
+  }
+
+  Report { requests, findings }
+}

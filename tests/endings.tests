@@ -1,0 +1,99 @@
+// How a run ends, and what an adaptor may do once it has.
+
+import laziness { Adaptor, CutOff, Finding, Input, Limits, check }
+import ./samples { Eager, Forward, Multiples, counting, numbers }
+
+test "each request is charged with its own pulls" {
+  report = check(Multiples { of: 2 }, [numbers([1, 2, 4, 5, 7])])
+  expect report.passed() and report.reached_end()
+  expect report.outputs() == [2, 4]
+  expect report.requests.map(request => request.pulls.map(pull => pull.outcome))
+    == [[:item(0), :item(1)], [:item(2)], [:item(3), :item(4), :end], [], []]
+}
+
+test "a lazy adaptor on an endless source stops at the request limit" {
+  report = check(Multiples { of: 3 }, [counting()], limits: Limits { requests: 3 })
+  expect report.passed() and not report.reached_end()
+  expect report.outputs() == [0, 3, 6]
+  expect check(Multiples { of: 3 }, [counting()]).requests.size == 100
+}
+
+test "by default a long finite source is followed to its end" {
+  expect check(Multiples { of: 1 }, [numbers(List.filled(300, 1))]).reached_end()
+}
+
+test "reading all of an endless source is cut off and reported" {
+  report = check(Eager {}, [counting()])
+  expect report.findings == [Finding { request: 0, fault: :cut_off(1000) }]
+  expect report.requests.size == 1 and report.requests[0].pulls.size == 1001
+}
+
+test "a request may use exactly its limit" {
+  limits = Limits { pulls_per_request: 5 }
+  expect check(Multiples { of: 5 }, [counting()], limits: limits).passed()
+  expect check(Multiples { of: 6 }, [counting()], limits: limits).findings
+    == [Finding { request: 1, fault: :cut_off(5) }]
+}
+
+test "a finite source may be longer than the pull limit" {
+  limits = Limits { pulls_per_request: 0 }
+  expect check(Multiples { of: 2 }, [numbers([1, 1, 2])], limits: limits).passed()
+}
+
+// Counts its input, and treats a failure as the end.
+data QuietCount {}
+
+QuietCount is Adaptor {
+  fn next(edit self, edit input: Input<Int>) -> Int? fails CutOff {
+    var count = 0
+    while (input.pull() catch _ { none }) is not none { count += 1 }
+    count
+  }
+}
+
+test "catching the cut-off doesn't hide it" {
+  report = check(QuietCount {}, [counting()])
+  expect report.findings == [Finding { request: 0, fault: :cut_off(1000) }]
+  expect report.outputs().is_empty()
+}
+
+// Waits for an item, however often it's told that there are no more.
+data Stubborn {}
+
+Stubborn is Adaptor {
+  fn next(edit self, edit input: Input<Int>) -> Int? fails CutOff {
+    loop {
+      if input.pull() is some(item) { return item }
+    }
+  }
+}
+
+test "pulling forever on a source that has ended is cut off too" {
+  expect check(Stubborn {}, [numbers([1])], limits: Limits { pulls_per_request: 3 }).findings == [
+    Finding { request: 1, fault: :cut_off(3) },
+    Finding { request: 1, fault: :pull_after_end(0, 3) },
+  ]
+}
+
+test "passing a request on to a source that has ended is reported" {
+  expect check(Forward {}, [numbers([1])]).findings == [
+    Finding { request: 2, fault: :pull_after_end(0, 1) },
+    Finding { request: 3, fault: :pull_after_end(0, 1) },
+  ]
+  expect check(Forward {}, [numbers([1])], limits: Limits { requests_after_end: 0 }).passed()
+}
+
+// Stops at a zero, but forgets that it has.
+data UntilZero {}
+
+UntilZero is Adaptor {
+  fn next(edit self, edit input: Input<Int>) -> Int? fails CutOff {
+    number = try input.pull()
+    if number == 0 { none } else { number }
+  }
+}
+
+test "an item after the adaptor's own end is reported" {
+  expect check(UntilZero {}, [numbers([1, 0, 0, 2, 3])]).findings
+    == [Finding { request: 3, fault: :item_after_end }]
+}

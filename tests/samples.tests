@@ -1,0 +1,48 @@
+// Adaptors and sources that several test files use.
+
+import laziness { Adaptor, CutOff, Input, Source }
+
+pub fn numbers(items: [Int]) -> Source<Int> { Source.finite(items) }
+
+pub fn counting() -> Source<Int> { Source.endless(position_itself) }
+
+fn position_itself(position: Size) -> Int { position }
+
+// Keeps the multiples of a number. It has no faults.
+pub data Multiples { of: Int, is_done: Bool = false }
+
+pub Multiples is Adaptor {
+  fn next(edit self, edit input: Input<Int>) -> Int? fails CutOff {
+    while not @is_done {
+      number = input.pull() else break
+      if number % @of == 0 { return number }
+    }
+
+    @is_done = true
+    none
+  }
+}
+
+// Gives its input unchanged, but reads all of it first.
+pub data Eager { waiting: List<Int>? = none }
+
+pub Eager is Adaptor {
+  fn next(edit self, edit input: Input<Int>) -> Int? fails CutOff {
+    if @waiting is none { @waiting = read_all(edit input).reversed() }
+    edit waiting = try @waiting
+    waiting.pop()
+  }
+}
+
+pub fn read_all(edit input: Input<Int>) -> List<Int> {
+  var items = List<Int>()
+  while input.pull() is some(item) { items.push(item) }
+  items
+}
+
+// Passes every request on, even after the end.
+pub data Forward {}
+
+pub Forward is Adaptor {
+  fn next(edit self, edit input: Input<Int>) -> Int? fails CutOff { input.pull() }
+}
