@@ -1,5 +1,6 @@
 // The instrumented sources, as an adaptor sees them.
 
+import ./hints { SizeHint }
 import ./ledger { Ledger, Pull }
 import ./source { Source }
 
@@ -45,6 +46,13 @@ pub fn Input.pull(edit self, source: Size = 0) -> Item? fails CutOff {
       fail CutOff { pull_limit: @ledger.pull_limit }
     }
   }
+}
+
+// What a source says about the items that it has left. Asking isn't a pull.
+pub fn Input.size_hint(self, source: Size = 0) -> SizeHint {
+  require source < @source_count()
+
+  @sources[source].size_hint(@ledger.meters[source].read)
 }
 
 // As an iterator, an Input is its first source. So steps that are written for any Iterator can be

@@ -5,6 +5,7 @@
 
 pub module
 
+import ./hints
 import ./input
 import ./ledger
 import ./report
@@ -15,6 +16,7 @@ import ./source
 pub trait Adaptor = run.Adaptor
 pub type Input<Item: Owned + Copy> = input.Input<Item>
 pub type CutOff = input.CutOff
+pub type SizeHint = hints.SizeHint
 
 // What you check it on.
 pub type Source<Item: Owned + Copy> = source.Source<Item>
@@ -24,6 +26,7 @@ pub type Limits = run.Limits
 pub type Report<Out: Owned> = report.Report<Out>
 pub type Request<Out: Owned> = report.Request<Out>
 pub type Answer<Out: Owned> = run.Answer<Out>
+pub type Followed = hints.Followed
 pub type Pull = ledger.Pull
 pub type Outcome = ledger.Outcome
 pub type Finding = report.Finding
@@ -36,6 +39,12 @@ pub fn check<A: Adaptor>(
   limits: Limits = Limits {},
 ) -> Report<A.Out> {
   steps = run.record(adaptor, sources, limits)
-  requests = steps.map(step => Request { answer: step.answer, pulls: step.pulls })
+  requests = List.filled_by(steps.size, index => Request {
+    hint: steps[index].hint,
+    followed: run.items_followed(steps[index..]),
+    answer: steps[index].answer,
+    pulls: steps[index].pulls,
+  })
+
   Report(requests, sources.size, limits.pulls_per_request)
 }

@@ -1,7 +1,8 @@
 // Judges a recorded run.
 
+import ./hints { Followed, SizeHint }
 import ./ledger { Pull }
-import ./run { Answer, Step }
+import ./run { Answer }
 
 pub type Fault =
   // The request went over the pull limit.
@@ -10,12 +11,20 @@ pub type Fault =
   | pull_after_end(source: Size, count: Size)
   // It gave an item, though an earlier request had said that there were no more.
   | item_after_end
+  // The hint that came before it doesn't fit the number of items that followed.
+  | false_hint(hint: SizeHint, followed: Followed)
 
 // A fault, and the position of the request that it belongs to.
 pub data Finding { request: Size, fault: Fault }
 
 // One request for an output, with the pulls that are charged to it.
-pub data Request<Out: Owned> { answer: Answer<Out>, pulls: List<Pull> }
+pub data Request<Out: Owned> {
+  // What the adaptor promised just before the request, and how many items came from there on.
+  hint: SizeHint,
+  followed: Followed,
+  answer: Answer<Out>,
+  pulls: List<Pull>,
+}
 
 pub data Report<Out: Owned> { requests: List<Request<Out>>, findings: List<Finding> }
 
@@ -36,6 +45,10 @@ internal fn Report.new(
   var findings = List<Finding>(), has_ended = false
   for index, request in requests {
     var faults = List<Fault>()
+    if request.hint.is_false(request.followed) {
+      faults.push(:false_hint(request.hint, request.followed))
+    }
+
     match request.answer {
       :item(_) => if has_ended { faults.push(:item_after_end) }
       :done => has_ended = true

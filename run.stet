@@ -1,5 +1,6 @@
 // Asks an adaptor for one output at a time, and records what each request pulled.
 
+import ./hints { Followed, SizeHint }
 import ./input { CutOff, Input }
 import ./ledger { Pull }
 import ./source { Source }
@@ -12,6 +13,9 @@ pub trait Adaptor: Owned + Copy {
 
   // Returns the next output, or none if there are no more.
   next(edit self, edit input: Input<Self.In>) -> Self.Out? fails CutOff uses nothing
+
+  // Says how many more outputs there will be. It's asked before every request.
+  size_hint(self, _input: Input<Self.In>) -> SizeHint uses nothing { SizeHint {} }
 }
 
 pub data Limits {
@@ -27,7 +31,7 @@ pub data Limits {
 pub type Answer<Out: Owned> = item(Out) | done | cut_off
 
 // One request, as it happened.
-pub data Step<Out: Owned> { answer: Answer<Out>, pulls: List<Pull> }
+pub data Step<Out: Owned> { hint: SizeHint, answer: Answer<Out>, pulls: List<Pull> }
 
 // An adaptor that is partway through its input.
 pub type Run<A: Adaptor> { adaptor: A, input: Input<A.In> }
@@ -37,6 +41,7 @@ pub fn Run.new(adaptor: A, sources: [Source<A.In>], limits: Limits) -> Run<A> {
 }
 
 pub fn Run.request(edit self) -> Step<A.Out> {
+  hint = @adaptor.size_hint(@input)
   output = @adaptor.next(edit @input) catch _ { none }
 
   // The adaptor may have caught the failure, so it's the ledger that says whether it was cut off.
@@ -48,7 +53,7 @@ pub fn Run.request(edit self) -> Step<A.Out> {
     :done
   }
 
-  Step { answer, pulls: @input.close_request() }
+  Step { hint, answer, pulls: @input.close_request() }
 }
 
 // Makes requests until the adaptor has ended and been asked again, has been cut off, or has been
@@ -74,4 +79,20 @@ pub fn record<A: Adaptor>(
   }
 
   steps
+}
+
+// Counts the items that these steps gave before the first that gave none.
+pub fn items_followed<Out: Owned>(steps: [Step<Out>]) -> Followed {
+  claim match result {
+    :exactly(count) => count < steps.size and steps[count].answer is :done
+    :at_least(count) =>
+      count == steps.size or (count < steps.size and steps[count].answer is :cut_off)
+  }
+
+  claim if result is :exactly(count) | :at_least(count) {
+    every index in 0..count { steps[index].answer is :item(_) }
+  }
+
+  count = steps.find_where(step => step.answer is not :item(_)) else return :at_least(steps.size)
+  if steps[count].answer is :done { :exactly(count) } else { :at_least(count) }
 }

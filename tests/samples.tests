@@ -1,6 +1,6 @@
 // Adaptors and sources that several test files use.
 
-import laziness { Adaptor, CutOff, Input, Source }
+import laziness { Adaptor, CutOff, Input, SizeHint, Source }
 
 pub fn numbers(items: [Int]) -> Source<Int> { Source.finite(items) }
 
@@ -20,6 +20,10 @@ pub Multiples is Adaptor {
 
     @is_done = true
     none
+  }
+
+  fn size_hint(self, input: Input<Int>) -> SizeHint {
+    SizeHint { at_most: input.size_hint().at_most }
   }
 }
 

@@ -1,0 +1,72 @@
+// Size hints, set against the items that followed them.
+
+import laziness { Adaptor, CutOff, Finding, Input, Limits, Report, SizeHint, Source, check }
+import ./samples { Multiples, counting, numbers }
+
+// Keeps the multiples of a number, and always gives the same hint.
+data Promising { hint: SizeHint, multiples: Multiples = Multiples { of: 1 } }
+
+Promising is Adaptor {
+  fn next(edit self, edit input: Input<Int>) -> Int? fails CutOff { @multiples.next(edit input) }
+  fn size_hint(self, _input: Input<Int>) -> SizeHint { @hint }
+}
+
+// Keeps the even numbers, but passes its source's hint on as if it kept them all.
+data Boastful { evens: Multiples = Multiples { of: 2 } }
+
+Boastful is Adaptor {
+  fn next(edit self, edit input: Input<Int>) -> Int? fails CutOff { @evens.next(edit input) }
+  fn size_hint(self, input: Input<Int>) -> SizeHint { input.size_hint() }
+}
+
+fn false_hints(report: Report<Int>) -> List<Size> {
+  report.findings
+    .filter(finding => finding.fault is :false_hint(_, _))
+    .map(finding => finding.request)
+}
+
+test "each hint is set against the items that followed it" {
+  report = check(Boastful {}, [numbers([1, 2, 4])])
+  expect report.requests.map(request => "{request.hint}") == ["3", "1", "0", "0", "0"]
+  expect report.requests.map(request => "{request.followed}") == ["2", "1", "0", "0", "0"]
+  expect report.findings
+    == [Finding { request: 0, fault: :false_hint(SizeHint.exactly(3), :exactly(2)) }]
+}
+
+test "a source can keep its size to itself" {
+  report = check(Boastful {}, [numbers([1, 2, 4]).without_hints()])
+  expect report.passed() and report.requests.all(request => request.hint == SizeHint {})
+}
+
+test "hints are checked at the end and after it" {
+  expect false_hints(check(Promising { hint: SizeHint { at_least: 1 } }, [numbers([5])]))
+    == [1, 2, 3]
+  expect false_hints(check(Promising { hint: SizeHint { at_most: -1 } }, [numbers([])]))
+    == [0, 1, 2]
+}
+
+fn false_hints_in_four_requests(hint: SizeHint) -> List<Size> {
+  false_hints(check(Promising { hint }, [counting()], limits: Limits { requests: 4 }))
+}
+
+test "with no end in sight, a hint is only false if no count could fit it" {
+  expect false_hints_in_four_requests(SizeHint { at_least: Int.max_value() }).is_empty()
+  expect false_hints_in_four_requests(SizeHint { at_most: 2 }) == [0, 1]
+  expect false_hints_in_four_requests(SizeHint { at_least: 9, at_most: 8 }) == [0, 1, 2, 3]
+}
+
+test "a cut-off isn't taken for the end" {
+  adaptor = Promising { hint: SizeHint { at_least: 7 }, multiples: Multiples { of: 5000 } }
+  report = check(adaptor, [counting()])
+  expect report.requests.map(request => request.followed) == [:at_least(1), :at_least(0)]
+  expect false_hints(report).is_empty()
+}
+
+test "the false hints are just those that miss the count" (items: List<u8>, low: u8, high: u8?) {
+  hint = SizeHint { at_least: low, at_most: high.map(Int) }
+  report = check(Promising { hint }, [numbers(items.map(Int))])
+  for index in 0..report.requests.size {
+    left = max(items.size - index, 0)
+    expect false_hints(report).has(index) == (left < low or (high is some(most) and left > most))
+  }
+}
