@@ -1,7 +1,7 @@
 fn square(position: Size) -> Int { position * position }
 
 test "each source is read in order, at its own pace" {
-  var input = Input([Source.finite([7]), Source.endless(square)], 9)
+  var input = Input([Source.finite([7], [0]), Source.endless(square, [0])], 9)
   expect input.pull(1) == 0 and input.pull(1) == 1
   expect input.pull() == 7
   expect input.pull(1) == 4
@@ -10,7 +10,7 @@ test "each source is read in order, at its own pace" {
 }
 
 test "the pull that goes over the limit fails" {
-  var input = Input([Source.endless(square)], 1)
+  var input = Input([Source.endless(square, [0])], 1)
   expect input.pull() == 0
   expect input.pull() fails CutOff { pull_limit: 1 }
 }
@@ -24,7 +24,7 @@ fn first_over<S: Iterator of Int>(edit numbers: S, floor: Int) -> Int? {
 }
 
 test "code that is written for any iterator has its pulls recorded" {
-  var input = Input([Source.endless(square)], 9)
+  var input = Input([Source.endless(square, [0])], 9)
   expect first_over(edit input, 5) == 9
   expect input.close_request().size == 4
 }

@@ -1,22 +1,49 @@
-// Describes the input that an adaptor is checked on. A Source never changes as it's read, so each
-// run can start again from the same one.
+// Describes the input that an adaptor is checked on, and the ways to vary it. A Source never
+// changes as it's read, so each run can start again from the same one.
 
 import ./hints { SizeHint }
 
 type Items<Item: Owned> = listed(List<Item>) | endless(fn(Size) -> Item)
 
+// A change that leaves everything before its position as it was.
+type Change<Item: Owned> =
+  // The source ends there.
+  | end
+  // It has another item there. At the end of the source, that adds one.
+  | replace(Item)
+  // It goes on with a pattern, over and over, and ends after `count` more items.
+  | repeat(pattern: List<Item>, count: Size)
+
+type Variation<Item: Owned> { position: Size, change: Change<Item> }
+
 // One sequence of input.
-pub type Source<Item: Owned + Copy> { items: Frozen<Items<Item>>, gives_hints: Bool = true }
+pub type Source<Item: Owned + Copy> {
+  items: Frozen<Items<Item>>,
+  alternatives: Frozen<List<Item>>,
+  gives_hints: Bool = true,
+  variation: Variation<Item>? = none,
+}
 
 // A source that gives these items, and then ends. Its size hints are exact.
-pub fn Source.finite(take items: List<Item>) -> Source<Item> {
-  Source { items: Frozen.of(:listed(items)) }
+//
+// The alternatives are values that the source could have given. They're put in place of its items
+// to find out which of those an answer needed, so list one of each kind that the adaptor tells
+// apart, such as one that a filter keeps and one that it drops.
+pub fn Source.finite(take items: List<Item>, take alternatives: List<Item>) -> Source<Item> {
+  require not alternatives.is_empty()
+
+  Source { items: Frozen.of(:listed(items)), alternatives: Frozen.of(alternatives) }
 }
 
 // A source that gives item_at(0), item_at(1) and so on, and never ends. Its size hints promise
-// nothing.
-pub fn Source.endless(take item_at: fn(Size) -> Item) -> Source<Item> {
-  Source { items: Frozen.of(:endless(item_at)) }
+// nothing. The alternatives are as for `finite`.
+pub fn Source.endless(
+  take item_at: fn(Size) -> Item,
+  take alternatives: List<Item>,
+) -> Source<Item> {
+  require not alternatives.is_empty()
+
+  Source { items: Frozen.of(:endless(item_at)), alternatives: Frozen.of(alternatives) }
 }
 
 // The same source, with size hints that promise nothing, as a stream's do.
@@ -33,15 +60,66 @@ internal fn Source.size_hint(self, read: Size) -> SizeHint {
 
 // The number of items, or none if the source is endless.
 internal fn Source.size(self) -> Size? {
+  Variation { position, change } = @variation else return @original_size()
+  match change {
+    :end => position
+    :replace(_) => max(try @original_size(), position + 1)
+    :repeat(_, count) => position + count
+  }
+}
+
+internal fn Source.item(self, position: Size) -> Item {
+  if @variation is some(variation) and position >= variation.position {
+    offset = position - variation.position
+    if variation.change is :replace(item) and offset == 0 { return item }
+    if variation.change is :repeat(pattern, _) { return pattern[offset % pattern.size] }
+  }
+
+  match @items.value {
+    :listed(items) => items[position]
+    :endless(item_at) => item_at(position)
+  }
+}
+
+fn Source.original_size(self) -> Size? {
   match @items.value {
     :listed(items) => items.size
     :endless(_) => none
   }
 }
 
-internal fn Source.item(self, position: Size) -> Item {
-  match @items.value {
-    :listed(items) => items[position]
-    :endless(item_at) => item_at(position)
-  }
+// Whether there's an item or the end at this position.
+internal fn Source.reaches(self, position: Size) -> Bool {
+  @size() is not some(size) or position <= size
+}
+
+// Sources that agree with this one before a position. Those that change an answer most often come
+// first. No finite source is made endless, or an adaptor that rightly reads it all would be cut
+// off.
+internal fn Source.variations(self, position: Size, tail_size: Size) -> List<Source<Item>> {
+  require @reaches(position)
+
+  // The item before is for adaptors that look for the end of a run of equal items.
+  var values = copy @alternatives.value
+  if position > 0 { values.push(@item(position - 1)) }
+
+  var varied = [@changed(position, :end)].list()
+  for value in values { varied.push(@changed(position, :replace(value))) }
+  for value in values { varied.push(@changed(position, :repeat([value], tail_size))) }
+  varied.push(@extended(position, tail_size))
+  varied
+}
+
+// This source up to a position, and then a mix of its alternatives and its own first items.
+internal fn Source.extended(self, position: Size, tail_size: Size) -> Source<Item> {
+  require @reaches(position)
+
+  first_items = List.filled_by(min(position, tail_size), index => @item(index))
+  @changed(position, :repeat(@alternatives.value + first_items, tail_size))
+}
+
+fn Source.changed(self, position: Size, take change: Change<Item>) -> Source<Item> {
+  require @variation is none
+
+  Source { ..self, variation: Variation { position, change } }
 }

@@ -2,9 +2,11 @@
 
 import laziness { Adaptor, CutOff, Input, SizeHint, Source }
 
-pub fn numbers(items: [Int]) -> Source<Int> { Source.finite(items) }
+const alternatives: List<Int> = [0, 1, -1]
 
-pub fn counting() -> Source<Int> { Source.endless(position_itself) }
+pub fn numbers(items: [Int]) -> Source<Int> { Source.finite(items, alternatives) }
+
+pub fn counting() -> Source<Int> { Source.endless(position_itself, alternatives) }
 
 fn position_itself(position: Size) -> Int { position }
 

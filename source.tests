@@ -1,0 +1,21 @@
+fn Source.all_items(self) -> List<Item> {
+  List.filled_by(@size() else panic("the source is endless"), position => @item(position))
+}
+
+test "a source is ended, changed and continued at a position" {
+  source = Source.finite([1, 2, 3], [9])
+  expect source.variations(1, 3).map(varied => varied.all_items())
+    == [[1], [1, 9, 3], [1, 1, 3], [1, 9, 9, 9], [1, 1, 1, 1], [1, 9, 1, 9]]
+}
+
+test "varying the end adds items" {
+  expect Source<Int>.finite([], [9]).variations(0, 2).map(varied => varied.all_items())
+    == [[], [9], [9, 9], [9, 9]]
+}
+
+test "no variation changes what comes before it" (items: List<u8>, pick: u8, tail_size: u8) {
+  position = Int(pick) % (items.size + 1)
+  for varied in Source.finite(items, [0, 1]).variations(position, tail_size) {
+    expect varied.all_items()[..position] == items[..position]
+  }
+}
