@@ -61,6 +61,9 @@ pub Input<Item: Owned + Copy> is Iterator {
   fn next(edit self) -> Item? fails CutOff { @pull() }
 }
 
+// How many positions of each source have been read.
+internal fn Input.positions_read(self) -> List<Size> { @ledger.meters.map(meter => meter.read) }
+
 internal fn Input.is_cut_off(self) -> Bool { @ledger.is_cut_off() }
 
 internal fn Input.close_request(edit self) -> List<Pull> { @ledger.close_request() }

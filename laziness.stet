@@ -5,6 +5,7 @@
 
 pub module
 
+import ./experiment { Experiment }
 import ./hints
 import ./input
 import ./ledger
@@ -27,24 +28,35 @@ pub type Report<Out: Owned> = report.Report<Out>
 pub type Request<Out: Owned> = report.Request<Out>
 pub type Answer<Out: Owned> = run.Answer<Out>
 pub type Followed = hints.Followed
+pub type Demand = report.Demand
 pub type Pull = ledger.Pull
 pub type Outcome = ledger.Outcome
 pub type Finding = report.Finding
 pub type Fault = report.Fault
 
 // Requests the adaptor's outputs one at a time, and reports what each one pulled.
+//
+// The lookahead is how far the adaptor may read each source past what its answers so far needed.
+// Seeing the end of a source counts as reading one more item.
 pub fn check<A: Adaptor>(
   adaptor: A,
   sources: [Source<A.In>],
+  lookahead: Size = 0,
   limits: Limits = Limits {},
 ) -> Report<A.Out> {
-  steps = run.record(adaptor, sources, limits)
+  experiment = Experiment(adaptor, sources, limits)
+  needs = List.filled_by(sources.size, index => experiment.needs(index))
+  steps = experiment.steps
   requests = List.filled_by(steps.size, index => Request {
     hint: steps[index].hint,
     followed: run.items_followed(steps[index..]),
     answer: steps[index].answer,
     pulls: steps[index].pulls,
+    demands: List.filled_by(sources.size, at => Demand {
+      read: steps[index].read[at],
+      needed: needs[at].get(index),
+    }),
   })
 
-  Report(requests, sources.size, limits.pulls_per_request)
+  Report(requests, lookahead, limits.pulls_per_request)
 }

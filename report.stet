@@ -7,6 +7,8 @@ import ./run { Answer }
 pub type Fault =
   // The request went over the pull limit.
   | cut_off(pull_limit: Size)
+  // It read on in a source, to a point that's further past the need than the lookahead allows.
+  | overread(source: Size, ahead: Size)
   // It pulled on a source that had already said that it had ended.
   | pull_after_end(source: Size, count: Size)
   // It gave an item, though an earlier request had said that there were no more.
@@ -17,6 +19,11 @@ pub type Fault =
 // A fault, and the position of the request that it belongs to.
 pub data Finding { request: Size, fault: Fault }
 
+// How many positions of a source had been read after a request, and how many of those the answers
+// so far were shown to need. The end is a position too. A request that was cut off has no answer,
+// so its need isn't known.
+pub data Demand { read: Size, needed: Size? }
+
 // One request for an output, with the pulls that are charged to it.
 pub data Request<Out: Owned> {
   // What the adaptor promised just before the request, and how many items came from there on.
@@ -24,9 +31,15 @@ pub data Request<Out: Owned> {
   followed: Followed,
   answer: Answer<Out>,
   pulls: List<Pull>,
+  // One for each source.
+  demands: List<Demand>,
 }
 
-pub data Report<Out: Owned> { requests: List<Request<Out>>, findings: List<Finding> }
+pub data Report<Out: Owned> {
+  lookahead: Size,
+  requests: List<Request<Out>>,
+  findings: List<Finding>,
+}
 
 pub fn Report.passed(self) -> Bool { @findings.is_empty() }
 
@@ -39,7 +52,7 @@ pub fn Report.outputs<Out: Owned + Copy>(self) -> List<Out> {
 
 internal fn Report.new(
   take requests: List<Request<Out>>,
-  source_count: Size,
+  lookahead: Size,
   pull_limit: Size,
 ) -> Report<Out> {
   var findings = List<Finding>(), has_ended = false
@@ -55,7 +68,15 @@ internal fn Report.new(
       :cut_off => faults.push(:cut_off(pull_limit))
     }
 
-    for source in 0..source_count {
+    for source, demand in request.demands {
+      // An overread belongs to the request that made it, and not to the later ones that use it up.
+      before = if index == 0 { 0 } else { requests[index - 1].demands[source].read }
+      if demand.read > before
+          and demand.needed is some(needed)
+          and demand.read - needed > lookahead {
+        faults.push(:overread(source, demand.read - needed))
+      }
+
       count = request.pulls.count(pull => pull == Pull { source, outcome: :after_end })
       if count > 0 { faults.push(:pull_after_end(source, count)) }
     }
@@ -63,5 +84,5 @@ internal fn Report.new(
     for fault in faults { findings.push(Finding { request: index, fault }) }
   }
 
-  Report { requests, findings }
+  Report { lookahead, requests, findings }
 }

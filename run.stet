@@ -26,12 +26,19 @@ pub data Limits {
   requests_after_end: Size = 2,
   // How many times one request may pull on endless sources, or on those that have ended.
   pulls_per_request: Size = 1000,
+  // How many items to add when a source is made longer, to see whether that changes an answer.
+  varied_items: Size = 100,
 }
 
 pub type Answer<Out: Owned> = item(Out) | done | cut_off
 
-// One request, as it happened.
-pub data Step<Out: Owned> { hint: SizeHint, answer: Answer<Out>, pulls: List<Pull> }
+// One request, as it happened, and how many positions of each source had been read after it.
+pub data Step<Out: Owned> {
+  hint: SizeHint,
+  answer: Answer<Out>,
+  pulls: List<Pull>,
+  read: List<Size>,
+}
 
 // An adaptor that is partway through its input.
 pub type Run<A: Adaptor> { adaptor: A, input: Input<A.In> }
@@ -53,7 +60,7 @@ pub fn Run.request(edit self) -> Step<A.Out> {
     :done
   }
 
-  Step { hint, answer, pulls: @input.close_request() }
+  Step { hint, answer, pulls: @input.close_request(), read: @input.positions_read() }
 }
 
 // Makes requests until the adaptor has ended and been asked again, has been cut off, or has been

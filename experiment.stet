@@ -1,0 +1,103 @@
+// Runs an adaptor again on varied input, to find out what its answers depend on.
+
+import ./run { Adaptor, Answer, Limits, Run, Step, record }
+import ./source { Source }
+
+// A recorded run, with all that it takes to repeat it.
+pub type Experiment<A: Adaptor> {
+  adaptor: A,
+  sources: List<Source<A.In>>,
+  limits: Limits,
+  pub readonly steps: List<Step<A.Out>>,
+}
+
+pub fn Experiment.new(adaptor: A, sources: [Source<A.In>], limits: Limits) -> Experiment<A> {
+  Experiment { adaptor, sources, limits, steps: record(adaptor, sources, limits) }
+}
+
+// For each request that was answered, how many positions of a source the answers up to it needed.
+// A position is only counted once varying the source from there on has changed one of those
+// answers, so a need can be missed, but is never made up.
+pub fn Experiment.needs(self, source: Size) -> List<Size> {
+  answered = @answered()
+  var needs = List<Size>.filled(answered.size, 0)
+  last = answered.last() else return needs
+
+  // Going backward, the first position that a request is found to need settles it.
+  var unsettled = answered.size
+  for position in reverse 0..last.read[source] {
+    reader = answered.partition_point(step => step.read[source] <= position)
+    if reader >= unsettled { continue }
+    first = @first_to_need(source, position, reader, unsettled)
+    for request in first..unsettled { needs[request] = position + 1 }
+    unsettled = first
+  }
+
+  needs
+}
+
+// The first of the requests in from..to that is shown to need a position, or `to` if none is.
+fn Experiment.first_to_need(self, source: Size, position: Size, from: Size, to: Size) -> Size {
+  var first = to
+  for varied in @sources[source].variations(position, @limits.varied_items) {
+    for others in @surroundings() {
+      if @first_change(with_source(others, source, varied), first) is some(request) {
+        if request <= from { return from }
+        first = request
+      }
+    }
+  }
+
+  first
+}
+
+// What the other sources may be while one is varied: as they are, or longer wherever their ends
+// weren't seen. Without the second, a zip of two equal lengths would seem to have had no need to
+// look for the end of the first, though it couldn't have known that the other had ended too.
+fn Experiment.surroundings(self) -> List<List<Source<A.In>>> {
+  if @sources.size == 1 { return [@sources] }
+  read = @steps[@steps.size - 1].read
+  longer = List.filled_by(@sources.size, index => {
+    source = @sources[index]
+    if source.reaches(read[index]) {
+      source.extended(read[index], @limits.varied_items)
+    } else {
+      source
+    }
+  })
+
+  [@sources, longer]
+}
+
+// Repeats the first `count` requests on other sources, and finds the first that's answered
+// differently. Being cut off isn't an answer, so it shows nothing.
+fn Experiment.first_change(self, sources: [Source<A.In>], count: Size) -> Size? {
+  var run = Run(@adaptor, sources, @limits)
+  for request in 0..count {
+    step = run.request()
+    if step.answer is :cut_off { return none }
+    if differs(step.answer, @steps[request].answer) { return request }
+  }
+
+  none
+}
+
+// The steps, apart from a last one that was cut off.
+fn Experiment.answered(self) -> [Step<A.Out>] {
+  @steps[..@steps.find_where(step => step.answer is :cut_off) else @steps.size]
+}
+
+fn with_source<Item: Owned + Copy>(
+  sources: [Source<Item>],
+  index: Size,
+  source: Source<Item>,
+) -> List<Source<Item>> {
+  var changed = copy sources
+  changed[index] = source
+  changed
+}
+
+// An output that holds a NaN isn't equal to itself, so two of those can't be told apart.
+fn differs<Out: Owned + Equal>(a: Answer<Out>, b: Answer<Out>) -> Bool {
+  a != b and (a == a or b == b)
+}

@@ -1,0 +1,145 @@
+// What each answer needed, set against what was read.
+
+import laziness { Adaptor, CutOff, Finding, Input, Limits, Report, Source, check }
+import ./samples { Eager, Multiples, counting, numbers, read_all }
+
+fn needs<Out: Owned>(report: Report<Out>, source: Size = 0) -> List<Size?> {
+  report.requests.map(request => request.demands[source].needed)
+}
+
+test "the items that a filter skips aren't lookahead" (items: List<Int>) {
+  expect check(Multiples { of: 3 }, [numbers(items)]).passed()
+}
+
+test "the right items, from a source that was read first, are an overread" {
+  report = check(Eager {}, [numbers([5, 6, 7])])
+  expect report.outputs() == [5, 6, 7]
+  expect needs(report) == [1, 2, 3, 4, 4, 4]
+  expect report.findings == [Finding { request: 0, fault: :overread(0, 3) }]
+  expect not check(Eager {}, [numbers([5, 6, 7])], lookahead: 2).passed()
+  expect check(Eager {}, [numbers([5, 6, 7])], lookahead: 3).passed()
+}
+
+test "a request that was cut off has no known need" {
+  expect needs(check(Multiples { of: 5000 }, [counting()])) == [1, none]
+}
+
+// Gives the smallest item, once.
+data Smallest { is_done: Bool = false }
+
+Smallest is Adaptor {
+  fn next(edit self, edit input: Input<Int>) -> Int? fails CutOff {
+    if replace(edit @is_done, true) { none } else { read_all(edit input).min() }
+  }
+}
+
+test "reading everything is fine if the answer needs it, and the alternatives show that" {
+  expect check(Smallest {}, [Source.finite([1, 2, 3], [0])]).passed()
+  expect check(Smallest {}, [Source.finite([1, 2, 3], [9])]).findings
+    == [Finding { request: 0, fault: :overread(0, 3) }]
+}
+
+// Gives the first few items, but pulls before it looks at how many are left to give.
+data LateTake { left: Size }
+
+LateTake is Adaptor {
+  fn next(edit self, edit input: Input<Int>) -> Int? fails CutOff {
+    item = try input.pull()
+    if @left == 0 { return none }
+    @left -= 1
+    item
+  }
+}
+
+test "an item that's pulled and thrown away is an overread, after the last output too" {
+  expect check(LateTake { left: 2 }, [counting()], lookahead: 1).findings == [
+    Finding { request: 3, fault: :overread(0, 2) },
+    Finding { request: 4, fault: :overread(0, 3) },
+  ]
+}
+
+// Gives whole chunks, and drops what's left over.
+data Chunks { size: Size, is_done: Bool = false }
+
+Chunks is Adaptor {
+  fn next(edit self, edit input: Input<Int>) -> List<Int>? fails CutOff {
+    var chunk = List<Int>()
+    while not @is_done and chunk.size < @size {
+      if input.pull() is some(item) { chunk.push(item) } else { @is_done = true }
+    }
+
+    if @is_done { none } else { chunk }
+  }
+}
+
+test "an end is needed even if it takes many more items to change the answer" {
+  expect check(Chunks { size: 50 }, [numbers([1, 2])]).passed()
+  expect check(Chunks { size: 500 }, [numbers([1, 2])], limits: Limits { varied_items: 500 })
+    .passed()
+}
+
+// Gives the length of each run of equal items.
+data RunLengths { held: Int? = none, is_done: Bool = false }
+
+RunLengths is Adaptor {
+  fn next(edit self, edit input: Input<Int>) -> Int? fails CutOff {
+    var length = if @held is none { 0 } else { 1 }
+    while not @is_done {
+      item = input.pull()
+      @is_done = item is none
+      before = replace(edit @held, item)
+      if before is not none and item != before { return length }
+      length += 1
+    }
+
+    none
+  }
+}
+
+test "the item that ends a run is needed" {
+  report = check(RunLengths {}, [numbers([7, 7, 8])])
+  expect report.passed() and report.outputs() == [2, 1]
+  expect needs(report) == [3, 4, 4, 4, 4]
+}
+
+data Zip { is_done: Bool = false }
+
+Zip is Adaptor {
+  fn next(edit self, edit input: Input<Int>) -> (Int, Int)? fails CutOff {
+    if not @is_done and input.pull(0) is some(left) and input.pull(1) is some(right) {
+      return (left, right)
+    }
+
+    @is_done = true
+    none
+  }
+}
+
+test "a zip only overreads when it loses an item of its first source" {
+  expect check(Zip {}, [numbers([1]), numbers([2])]).passed()
+  expect check(Zip {}, [numbers([1]), counting()]).passed()
+  report = check(Zip {}, [counting(), numbers([2])])
+  expect report.findings == [Finding { request: 1, fault: :overread(0, 1) }]
+  expect needs(report, 0) == [1, 1, 1, 1] and needs(report, 1) == [1, 2, 2, 2]
+}
+
+// Reads one item more than it needs, and gives a NaN for each pair.
+data Undefined {}
+
+Undefined is Adaptor {
+  fn next(edit self, edit input: Input<Int>) -> F64? fails CutOff {
+    _ = try input.pull()
+    _ = input.pull()
+    0.0 / 0.0
+  }
+}
+
+test "a NaN isn't taken for a changed answer" {
+  expect check(Undefined {}, [counting()], limits: Limits { requests: 1 }).findings
+    == [Finding { request: 0, fault: :overread(0, 1) }]
+}
+
+test "there may be no requests, or no sources" {
+  expect check(Eager {}, [counting()], limits: Limits { requests: 0 }).requests.is_empty()
+  expect check(Eager { waiting: [4] }, []).outputs() == [4]
+}
