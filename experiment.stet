@@ -20,28 +20,49 @@ pub fn Experiment.new(adaptor: A, sources: [Source<A.In>], limits: Limits) -> Ex
 // answers, so a need can be missed, but is never made up.
 pub fn Experiment.needs(self, source: Size) -> List<Size> {
   answered = @answered()
-  var needs = List<Size>.filled(answered.size, 0)
-  last = answered.last() else return needs
+  surroundings = @surroundings()
+  var needs = List<Size>.filled(answered.size, 0), start = Run(@adaptor, @sources, @limits)
+  var read_before = 0
+  for reader, step in answered {
+    // Going backward, a position only matters if it's needed sooner than the ones after it.
+    var soonest = answered.size
+    for position in reverse read_before..step.read[source] {
+      @advance(edit start, reader)
+      first = @first_to_need(start, surroundings, source, position, reader, soonest)
+      if first < soonest { needs[first] = position + 1 }
+      soonest = first
+      if soonest == reader { break }
+    }
 
-  // Going backward, the first position that a request is found to need settles it.
-  var unsettled = answered.size
-  for position in reverse 0..last.read[source] {
-    reader = answered.partition_point(step => step.read[source] <= position)
-    if reader >= unsettled { continue }
-    first = @first_to_need(source, position, reader, unsettled)
-    for request in first..unsettled { needs[request] = position + 1 }
-    unsettled = first
+    read_before = step.read[source]
   }
 
+  for request in 1..needs.size { needs[request] = max(needs[request], needs[request - 1]) }
   needs
 }
 
+// Takes a run as close to a request as it can go without learning anything about input that the
+// request is the first to read. Varied runs are forked from there, which saves repeating the rest.
+fn Experiment.advance(self, edit run: Run<A>, request: Size) {
+  while run.requests_made < request and not @steps[run.requests_made].has_seen_hint {
+    _ = run.request()
+  }
+}
+
 // The first of the requests in from..to that is shown to need a position, or `to` if none is.
-fn Experiment.first_to_need(self, source: Size, position: Size, from: Size, to: Size) -> Size {
+fn Experiment.first_to_need(
+  self,
+  start: Run<A>,
+  surroundings: [List<Source<A.In>>],
+  source: Size,
+  position: Size,
+  from: Size,
+  to: Size,
+) -> Size {
   var first = to
   for varied in @sources[source].variations(position, @limits.varied_items) {
-    for others in @surroundings() {
-      if @first_change(with_source(others, source, varied), first) is some(request) {
+    for others in surroundings {
+      if @first_change(start.fork(with_source(others, source, varied)), first) is some(request) {
         if request <= from { return from }
         first = request
       }
@@ -55,7 +76,7 @@ fn Experiment.first_to_need(self, source: Size, position: Size, from: Size, to: 
 // weren't seen. Without the second, a zip of two equal lengths would seem to have had no need to
 // look for the end of the first, though it couldn't have known that the other had ended too.
 fn Experiment.surroundings(self) -> List<List<Source<A.In>>> {
-  if @sources.size == 1 { return [@sources] }
+  if @sources.size == 1 or @steps.is_empty() { return [@sources] }
   read = @steps[@steps.size - 1].read
   longer = List.filled_by(@sources.size, index => {
     source = @sources[index]
@@ -69,11 +90,10 @@ fn Experiment.surroundings(self) -> List<List<Source<A.In>>> {
   [@sources, longer]
 }
 
-// Repeats the first `count` requests on other sources, and finds the first that's answered
+// Carries a varied run on until it has made `count` requests, and finds the first that's answered
 // differently. Being cut off isn't an answer, so it shows nothing.
-fn Experiment.first_change(self, sources: [Source<A.In>], count: Size) -> Size? {
-  var run = Run(@adaptor, sources, @limits)
-  for request in 0..count {
+fn Experiment.first_change(self, take run: Run<A>, count: Size) -> Size? {
+  for request in run.requests_made..count {
     step = run.request()
     if step.answer is :cut_off { return none }
     if differs(step.answer, @steps[request].answer) { return request }

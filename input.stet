@@ -18,10 +18,19 @@ CutOff is Shown {
 }
 
 // The sources that an adaptor reads. It's unique because pulls from a copy wouldn't be recorded.
-pub unique type Input<Item: Owned + Copy> { sources: List<Source<Item>>, ledger: Ledger }
+pub unique type Input<Item: Owned + Copy> {
+  sources: List<Source<Item>>,
+  ledger: Ledger,
+  internal readonly has_shown_hint: Bool = false,
+}
 
 internal fn Input.new(sources: [Source<Item>], pull_limit: Size) -> Input<Item> {
   Input { sources, ledger: Ledger(sources.map(source => source.size()), pull_limit) }
+}
+
+// An input that carries on from here in other sources, which agree with these on what's been read.
+internal fn Input.fork(self, sources: [Source<Item>]) -> Input<Item> {
+  Input { sources, ledger: @ledger.fork(sources.map(source => source.size())) }
 }
 
 pub fn Input.source_count(self) -> Size { @sources.size }
@@ -48,17 +57,23 @@ pub fn Input.pull(edit self, source: Size = 0) -> Item? fails CutOff {
   }
 }
 
-// What a source says about the items that it has left. Asking isn't a pull.
-pub fn Input.size_hint(self, source: Size = 0) -> SizeHint {
+// What a source says about the items that it has left. Asking isn't a pull, but it's recorded,
+// since it tells the adaptor something about input that it hasn't read.
+pub fn Input.size_hint(edit self, source: Size = 0) -> SizeHint {
   require source < @source_count()
 
-  @sources[source].size_hint(@ledger.meters[source].read)
+  @has_shown_hint = true
+  @hints()[source]
 }
 
 // As an iterator, an Input is its first source. So steps that are written for any Iterator can be
 // checked as they are.
 pub Input<Item: Owned + Copy> is Iterator {
   fn next(edit self) -> Item? fails CutOff { @pull() }
+}
+
+internal fn Input.hints(self) -> List<SizeHint> {
+  List.filled_by(@sources.size, index => @sources[index].size_hint(@ledger.meters[index].read))
 }
 
 // How many positions of each source have been read.

@@ -47,9 +47,10 @@ pub fn check<A: Adaptor>(
   experiment = Experiment(adaptor, sources, limits)
   needs = List.filled_by(sources.size, index => experiment.needs(index))
   steps = experiment.steps
+  followed = run.items_followed(steps)
   requests = List.filled_by(steps.size, index => Request {
     hint: steps[index].hint,
-    followed: run.items_followed(steps[index..]),
+    followed: followed[index],
     answer: steps[index].answer,
     pulls: steps[index].pulls,
     demands: List.filled_by(sources.size, at => Demand {

@@ -31,6 +31,15 @@ pub fn Ledger.new(sizes: [Size?], pull_limit: Size) -> Ledger {
   Ledger { pull_limit, meters: sizes.map(size => Meter { size }) }
 }
 
+// A ledger that has read as far as this one, in sources of other sizes.
+pub fn Ledger.fork(self, sizes: [Size?]) -> Ledger {
+  require sizes.size == @meters.size
+
+  meters =
+    List.filled_by(sizes.size, index => Meter { size: sizes[index], read: @meters[index].read })
+  Ledger { pull_limit: @pull_limit, meters }
+}
+
 pub fn Ledger.is_cut_off(self) -> Bool {
   claim result == @charged.any(pull => pull.outcome is :refused)
 

@@ -14,8 +14,9 @@ pub trait Adaptor: Owned + Copy {
   // Returns the next output, or none if there are no more.
   next(edit self, edit input: Input<Self.In>) -> Self.Out? fails CutOff uses nothing
 
-  // Says how many more outputs there will be. It's asked before every request.
-  size_hint(self, _input: Input<Self.In>) -> SizeHint uses nothing { SizeHint {} }
+  // Says how many more outputs there will be, given what each source says that it has left. It's
+  // asked before every request.
+  size_hint(self, _sources: [SizeHint]) -> SizeHint uses nothing { SizeHint {} }
 }
 
 pub data Limits {
@@ -38,17 +39,25 @@ pub data Step<Out: Owned> {
   answer: Answer<Out>,
   pulls: List<Pull>,
   read: List<Size>,
+  // Whether this request, or an earlier one, asked a source for its size hint.
+  has_seen_hint: Bool,
 }
 
 // An adaptor that is partway through its input.
-pub type Run<A: Adaptor> { adaptor: A, input: Input<A.In> }
+pub type Run<A: Adaptor> { adaptor: A, input: Input<A.In>, pub readonly requests_made: Size = 0 }
 
 pub fn Run.new(adaptor: A, sources: [Source<A.In>], limits: Limits) -> Run<A> {
   Run { adaptor, input: Input(sources, limits.pulls_per_request) }
 }
 
+// A run that carries on from here in other sources, which agree with these on what's been read.
+pub fn Run.fork(self, sources: [Source<A.In>]) -> Run<A> {
+  Run { adaptor: @adaptor, input: @input.fork(sources), requests_made: @requests_made }
+}
+
 pub fn Run.request(edit self) -> Step<A.Out> {
-  hint = @adaptor.size_hint(@input)
+  @requests_made += 1
+  hint = @adaptor.size_hint(@input.hints())
   output = @adaptor.next(edit @input) catch _ { none }
 
   // The adaptor may have caught the failure, so it's the ledger that says whether it was cut off.
@@ -60,7 +69,13 @@ pub fn Run.request(edit self) -> Step<A.Out> {
     :done
   }
 
-  Step { hint, answer, pulls: @input.close_request(), read: @input.positions_read() }
+  Step {
+    hint,
+    answer,
+    pulls: @input.close_request(),
+    read: @input.positions_read(),
+    has_seen_hint: @input.has_shown_hint,
+  }
 }
 
 // Makes requests until the adaptor has ended and been asked again, has been cut off, or has been
@@ -88,18 +103,36 @@ pub fn record<A: Adaptor>(
   steps
 }
 
-// Counts the items that these steps gave before the first that gave none.
-pub fn items_followed<Out: Owned>(steps: [Step<Out>]) -> Followed {
-  claim match result {
-    :exactly(count) => count < steps.size and steps[count].answer is :done
-    :at_least(count) =>
-      count == steps.size or (count < steps.size and steps[count].answer is :cut_off)
+// For each step, how many items came from there on, before the next step that gave none.
+pub fn items_followed<Out: Owned>(steps: [Step<Out>]) -> List<Followed> {
+  claim result.size == steps.size
+  claim every from in 0..steps.size { is_count_from(steps, from, result[from]) }
+
+  var counts = List<Followed>.filled(steps.size, :at_least(0)), stop = steps.size
+  for at, step in reverse steps {
+    invariant counts.size == steps.size and at <= stop <= steps.size
+    invariant every index in at..stop { steps[index].answer is :item(_) }
+    invariant stop == steps.size or steps[stop].answer is not :item(_)
+    invariant every from in at..steps.size { is_count_from(steps, from, counts[from]) }
+
+    if step.answer is not :item(_) { stop = at }
+    has_ended = stop < steps.size and steps[stop].answer is :done
+    counts[at] = if has_ended { :exactly(stop - at) } else { :at_least(stop - at) }
   }
 
-  claim if result is :exactly(count) | :at_least(count) {
-    every index in 0..count { steps[index].answer is :item(_) }
-  }
+  counts
+}
 
-  count = steps.find_where(step => step.answer is not :item(_)) else return :at_least(steps.size)
-  if steps[count].answer is :done { :exactly(count) } else { :at_least(count) }
+spec fn is_count_from<Out: Owned>(steps: [Step<Out>], from: Int, followed: Followed) -> Bool {
+  match followed {
+    :exactly(count) => are_items(steps, from, from + count)
+      and from + count < steps.size
+      and steps[from + count].answer is :done
+    :at_least(count) => are_items(steps, from, from + count)
+      and (from + count == steps.size or steps[from + count].answer is :cut_off)
+  }
+}
+
+spec fn are_items<Out: Owned>(steps: [Step<Out>], from: Int, to: Int) -> Bool {
+  0 <= from <= to <= steps.size and every index in from..to { steps[index].answer is :item(_) }
 }

@@ -8,7 +8,7 @@ data Promising { hint: SizeHint, multiples: Multiples = Multiples { of: 1 } }
 
 Promising is Adaptor {
   fn next(edit self, edit input: Input<Int>) -> Int? fails CutOff { @multiples.next(edit input) }
-  fn size_hint(self, _input: Input<Int>) -> SizeHint { @hint }
+  fn size_hint(self, _sources: [SizeHint]) -> SizeHint { @hint }
 }
 
 // Keeps the even numbers, but passes its source's hint on as if it kept them all.
@@ -16,7 +16,7 @@ data Boastful { evens: Multiples = Multiples { of: 2 } }
 
 Boastful is Adaptor {
   fn next(edit self, edit input: Input<Int>) -> Int? fails CutOff { @evens.next(edit input) }
-  fn size_hint(self, input: Input<Int>) -> SizeHint { input.size_hint() }
+  fn size_hint(self, sources: [SizeHint]) -> SizeHint { sources[0] }
 }
 
 fn false_hints(report: Report<Int>) -> List<Size> {
@@ -65,8 +65,11 @@ test "a cut-off isn't taken for the end" {
 test "the false hints are just those that miss the count" (items: List<u8>, low: u8, high: u8?) {
   hint = SizeHint { at_least: low, at_most: high.map(Int) }
   report = check(Promising { hint }, [numbers(items.map(Int))])
+  var missed = List<Size>()
   for index in 0..report.requests.size {
     left = max(items.size - index, 0)
-    expect false_hints(report).has(index) == (left < low or (high is some(most) and left > most))
+    if left < low or (high is some(most) and left > most) { missed.push(index) }
   }
+
+  expect false_hints(report) == missed
 }

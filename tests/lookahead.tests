@@ -143,3 +143,23 @@ test "there may be no requests, or no sources" {
   expect check(Eager {}, [counting()], limits: Limits { requests: 0 }).requests.is_empty()
   expect check(Eager { waiting: [4] }, []).outputs() == [4]
 }
+
+test "a lazy adaptor is checked on a long source without starting again for each item" {
+  expect check(Multiples { of: 1 }, [numbers(List.filled(20_000, 1))]).passed()
+}
+
+// Takes its source's word for how many items there are, and panics if that's wrong.
+data Trusting { left: Int? = none }
+
+Trusting is Adaptor {
+  fn next(edit self, edit input: Input<Int>) -> Int? fails CutOff {
+    left = @left else input.size_hint().at_least
+    if left == 0 { return none }
+    @left = left - 1
+    input.pull() else panic("the source's hint was false")
+  }
+}
+
+test "a source isn't swapped for a shorter one after the adaptor has seen its hint" {
+  expect needs(check(Trusting {}, [numbers([5, 6, 7])])) == [1, 2, 3, 3, 3, 3]
+}

@@ -24,9 +24,7 @@ pub Multiples is Adaptor {
     none
   }
 
-  fn size_hint(self, input: Input<Int>) -> SizeHint {
-    SizeHint { at_most: input.size_hint().at_most }
-  }
+  fn size_hint(self, sources: [SizeHint]) -> SizeHint { SizeHint { at_most: sources[0].at_most } }
 }
 
 // Gives its input unchanged, but reads all of it first.
