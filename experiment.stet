@@ -11,6 +11,9 @@ pub type Experiment<A: Adaptor> {
   pub readonly steps: List<Step<A.Out>>,
 }
 
+// A request that a varied run answered differently, and how far that run had read each source.
+type Change { request: Size, read: List<Size> }
+
 pub fn Experiment.new(adaptor: A, sources: [Source<A.In>], limits: Limits) -> Experiment<A> {
   Experiment { adaptor, sources, limits, steps: record(adaptor, sources, limits) }
 }
@@ -62,9 +65,9 @@ fn Experiment.first_to_need(
   var first = to
   for varied in @sources[source].variations(position, @limits.varied_items) {
     for others in surroundings {
-      if @first_change(start.fork(with_source(others, source, varied)), first) is some(request) {
-        if request <= from { return from }
-        first = request
+      if @first_change(start.fork(with_source(others, source, varied)), first) is some(change) {
+        if change.request <= from { return from }
+        first = change.request
       }
     }
   }
@@ -90,13 +93,40 @@ fn Experiment.surroundings(self) -> List<List<Source<A.In>>> {
   [@sources, longer]
 }
 
+// The requests whose answers change with a part of a source that hasn't been read. The only way to
+// learn about that part is from a size hint, so the requests before the first look at one are safe.
+pub fn Experiment.dependent_requests(self, source: Size) -> Set<Size> {
+  answered = @answered()
+  var dependent = Set<Size>(), start = Run(@adaptor, @sources, @limits)
+  for request, step in answered {
+    if not step.has_seen_hint { continue }
+
+    // One run covers all the requests that leave the source at the same position.
+    unread = step.read[source]
+    if answered.get(request + 1)?.read[source] == unread { continue }
+    if not @sources[source].reaches(unread) { continue }
+
+    @advance(edit start, request)
+    for varied in @sources[source].variations(unread, @limits.varied_items) {
+      change =
+        @first_change(start.fork(with_source(@sources, source, varied)), request + 1) else continue
+
+      // If the second run went on to read the varied part, it had a fair reason to differ. So it's
+      // fine to skip the last pull on a source whose hint says that it's empty.
+      if change.read[source] <= unread { dependent.add(change.request) }
+    }
+  }
+
+  dependent
+}
+
 // Carries a varied run on until it has made `count` requests, and finds the first that's answered
 // differently. Being cut off isn't an answer, so it shows nothing.
-fn Experiment.first_change(self, take run: Run<A>, count: Size) -> Size? {
+fn Experiment.first_change(self, take run: Run<A>, count: Size) -> Change? {
   for request in run.requests_made..count {
     step = run.request()
     if step.answer is :cut_off { return none }
-    if differs(step.answer, @steps[request].answer) { return request }
+    if differs(step.answer, @steps[request].answer) { return Change { request, read: step.read } }
   }
 
   none

@@ -46,6 +46,7 @@ pub fn check<A: Adaptor>(
 ) -> Report<A.Out> {
   experiment = Experiment(adaptor, sources, limits)
   needs = List.filled_by(sources.size, index => experiment.needs(index))
+  dependent = List.filled_by(sources.size, index => experiment.dependent_requests(index))
   steps = experiment.steps
   followed = run.items_followed(steps)
   requests = List.filled_by(steps.size, index => Request {
@@ -56,6 +57,7 @@ pub fn check<A: Adaptor>(
     demands: List.filled_by(sources.size, at => Demand {
       read: steps[index].read[at],
       needed: needs[at].get(index),
+      depends_on_unread: dependent[at].has(index),
     }),
   })
 

@@ -9,6 +9,8 @@ pub type Fault =
   | cut_off(pull_limit: Size)
   // It read on in a source, to a point that's further past the need than the lookahead allows.
   | overread(source: Size, ahead: Size)
+  // Its answer changed when input that hadn't been pulled was varied.
+  | depends_on_unread(source: Size)
   // It pulled on a source that had already said that it had ended.
   | pull_after_end(source: Size, count: Size)
   // It gave an item, though an earlier request had said that there were no more.
@@ -22,7 +24,7 @@ pub data Finding { request: Size, fault: Fault }
 // How many positions of a source had been read after a request, and how many of those the answers
 // so far were shown to need. The end is a position too. A request that was cut off has no answer,
 // so its need isn't known.
-pub data Demand { read: Size, needed: Size? }
+pub data Demand { read: Size, needed: Size?, depends_on_unread: Bool }
 
 // One request for an output, with the pulls that are charged to it.
 pub data Request<Out: Owned> {
@@ -77,6 +79,7 @@ internal fn Report.new(
         faults.push(:overread(source, demand.read - needed))
       }
 
+      if demand.depends_on_unread { faults.push(:depends_on_unread(source)) }
       count = request.pulls.count(pull => pull == Pull { source, outcome: :after_end })
       if count > 0 { faults.push(:pull_after_end(source, count)) }
     }

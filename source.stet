@@ -43,7 +43,11 @@ pub fn Source.endless(
 ) -> Source<Item> {
   require not alternatives.is_empty()
 
-  Source { items: Frozen.of(:endless(item_at)), alternatives: Frozen.of(alternatives) }
+  Source {
+    items: Frozen.of(:endless(item_at)),
+    alternatives: Frozen.of(alternatives),
+    gives_hints: false,
+  }
 }
 
 // The same source, with size hints that promise nothing, as a stream's do.

@@ -1,0 +1,72 @@
+// Answers that depend on input that was never pulled.
+
+import laziness { Adaptor, CutOff, Finding, Input, Limits, check }
+import ./samples { numbers }
+
+const no_more_requests = Limits { requests_after_end: 0 }
+
+// Marks the last item. It looks ahead by the size hint, and not by a pull.
+data MarkLast {}
+
+MarkLast is Adaptor {
+  fn next(edit self, edit input: Input<Int>) -> (Int, Bool)? fails CutOff {
+    item = try input.pull()
+    (item, input.size_hint().at_most == 0)
+  }
+}
+
+test "an answer that was taken from a hint depends on unread input" {
+  expect check(MarkLast {}, [numbers([5, 6])], limits: no_more_requests).findings == [
+    Finding { request: 0, fault: :depends_on_unread(0) },
+    Finding { request: 1, fault: :depends_on_unread(0) },
+  ]
+}
+
+// Drops the last item of its second source, which it finds by the hint.
+data DropLast {}
+
+DropLast is Adaptor {
+  fn next(edit self, edit input: Input<Int>) -> Int? fails CutOff {
+    if input.size_hint(1).at_most == 1 { none } else { input.pull(1) }
+  }
+}
+
+test "a dependence is found even if the varied run pulls less" {
+  report = check(DropLast {}, [numbers([]), numbers([5, 6])], limits: no_more_requests)
+  expect report.findings == [Finding { request: 0, fault: :depends_on_unread(1) }]
+}
+
+// Passes its input on, and never pulls on a source that says that it's empty.
+data Thrifty {}
+
+Thrifty is Adaptor {
+  fn next(edit self, edit input: Input<Int>) -> Int? fails CutOff {
+    if input.size_hint().at_most == 0 { none } else { input.pull() }
+  }
+}
+
+// Each varied run of an adaptor that reads hints starts from the top, so a long list would be slow.
+type ShortList = List<Int> where it.size <= 40
+
+test "using a hint to save a pull isn't a dependence" (items: ShortList) {
+  report = check(Thrifty {}, [numbers(items)])
+  expect report.passed() and report.outputs() == items
+}
+
+// Marks the last item, by a count that it took from the hint at the start.
+data CountDown { left: Int? = none }
+
+CountDown is Adaptor {
+  fn next(edit self, edit input: Input<Int>) -> Bool? fails CutOff {
+    left = @left else input.size_hint().at_least
+    @left = left - 1
+    _ = try input.pull()
+    left == 1
+  }
+}
+
+test "a hint that was seen in an earlier request counts" {
+  report = check(CountDown {}, [numbers([5, 6, 7])], limits: no_more_requests)
+  expect report.findings.map(finding => finding.request) == [0, 1, 2]
+  expect report.findings.all(finding => finding.fault == :depends_on_unread(0))
+}
