@@ -57,35 +57,78 @@ internal fn Report.new(
   lookahead: Size,
   pull_limit: Size,
 ) -> Report<Out> {
-  var findings = List<Finding>(), has_ended = false
-  for index, request in requests {
-    var faults = List<Fault>()
-    if request.hint.is_false(request.followed) {
-      faults.push(:false_hint(request.hint, request.followed))
-    }
+  // A request has a finding exactly when it has that fault.
+  claim identical(result.requests, old requests)
+  claim every index, request in old requests {
+    result.findings.has(Finding { request: index, fault: :cut_off(pull_limit) })
+      == (request.answer is :cut_off)
+  }
 
-    match request.answer {
-      :item(_) => if has_ended { faults.push(:item_after_end) }
-      :done => has_ended = true
-      :cut_off => faults.push(:cut_off(pull_limit))
-    }
+  claim every index, request in old requests {
+    result.findings.has(Finding {
+      request: index,
+      fault: :false_hint(request.hint, request.followed),
+    }) == request.hint.is_false(request.followed)
+  }
 
-    for source, demand in request.demands {
-      // An overread belongs to the request that made it, and not to the later ones that use it up.
-      before = if index == 0 { 0 } else { requests[index - 1].demands[source].read }
-      if demand.read > before
-          and demand.needed is some(needed)
-          and demand.read - needed > lookahead {
-        faults.push(:overread(source, demand.read - needed))
+  claim every index, request in old requests {
+    result.findings.has(Finding { request: index, fault: :item_after_end })
+      == (request.answer is :item(_)
+        and any earlier in 0..index { (old requests)[earlier].answer is :done })
+  }
+
+  // No report passes with a pull after the end.
+  claim if result.passed() {
+    every request in old requests {
+      every pull in request.pulls {
+        pull.source >= request.demands.size or pull.outcome is not :after_end
       }
+    }
+  }
 
-      if demand.depends_on_unread { faults.push(:depends_on_unread(source)) }
-      count = request.pulls.count(pull => pull == Pull { source, outcome: :after_end })
-      if count > 0 { faults.push(:pull_after_end(source, count)) }
+  var findings = List<Finding>()
+  end = requests.find_where(request => request.answer is :done) else requests.size
+  for index, request in requests {
+    invariant every finding in findings { finding.request < index }
+    invariant every at in 0..index {
+      every fault: Fault {
+        findings.has(Finding { request: at, fault })
+          == requests[at].faults(at > end, lookahead, pull_limit).has(fault)
+      }
     }
 
-    for fault in faults { findings.push(Finding { request: index, fault }) }
+    faults = request.faults(index > end, lookahead, pull_limit)
+    findings.append(faults.map(fault => Finding { request: index, fault }))
   }
 
   Report { lookahead, requests, findings }
+}
+
+fn Request.faults(self, is_after_end: Bool, lookahead: Size, pull_limit: Size) -> List<Fault> {
+  claim result.has(:cut_off(pull_limit)) == (@answer is :cut_off)
+  claim result.has(:false_hint(@hint, @followed)) == @hint.is_false(@followed)
+  claim result.has(:item_after_end) == (is_after_end and @answer is :item(_))
+  claim if result.is_empty() {
+    every pull in @pulls {
+      pull.source >= @demands.size or pull.outcome is not :after_end
+    }
+  }
+
+  var faults = List<Fault>()
+  if @hint.is_false(@followed) { faults.push(:false_hint(@hint, @followed)) }
+  if @answer is :cut_off { faults.push(:cut_off(pull_limit)) }
+  if @answer is :item(_) and is_after_end { faults.push(:item_after_end) }
+  for source, demand in @demands {
+    // An overread belongs to the request that made it, and not to the later ones that use it up.
+    has_read = @pulls.any(pull => pull.source == source and pull.outcome is :item(_) | :end)
+    if has_read and demand.needed is some(needed) and demand.read - needed > lookahead {
+      faults.push(:overread(source, demand.read - needed))
+    }
+
+    if demand.depends_on_unread { faults.push(:depends_on_unread(source)) }
+    count = @pulls.count(pull => pull == Pull { source, outcome: :after_end })
+    if count > 0 { faults.push(:pull_after_end(source, count)) }
+  }
+
+  faults
 }
