@@ -1,5 +1,6 @@
 // Judges a recorded run.
 
+import ./chart
 import ./hints { Followed, SizeHint }
 import ./ledger { Pull }
 import ./run { Answer }
@@ -20,6 +21,22 @@ pub type Fault =
 
 // A fault, and the position of the request that it belongs to.
 pub data Finding { request: Size, fault: Fault }
+
+Finding is Shown {
+  fn text(self) -> Text {
+    what = match @fault {
+      :cut_off(pull_limit) => "was cut off at the limit of {pull_limit.with_noun("pull", "pulls")}"
+      :overread(source, ahead) => "read source {source} to {ahead} past what was shown to be needed"
+      :depends_on_unread(source) => "gave an answer that depends on unread input in source {source}"
+      :pull_after_end(source, count) =>
+        "made {count.with_noun("pull", "pulls")} on source {source} after its end"
+      :item_after_end => "gave an item after the adaptor had said that it was done"
+      :false_hint(hint, followed) => "came after a size hint of {hint}, but {followed} followed"
+    }
+
+    "Request {@request} {what}."
+  }
+}
 
 // How many positions of a source had been read after a request, and how many of those the answers
 // so far were shown to need. The end is a position too. A request that was cut off has no answer,
@@ -51,6 +68,9 @@ pub fn Report.reached_end(self) -> Bool { @requests.any(request => request.answe
 pub fn Report.outputs<Out: Owned + Copy>(self) -> List<Out> {
   @requests.filter_map(request => if request.answer is :item(item) { some(item) } else { none })
 }
+
+// A chart of the demand for each output, followed by the findings and a verdict.
+pub fn Report.chart<Out: Owned + Shown>(self) -> Text { chart.draw(self) }
 
 internal fn Report.new(
   take requests: List<Request<Out>>,

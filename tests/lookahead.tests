@@ -1,7 +1,7 @@
 // What each answer needed, set against what was read.
 
 import laziness { Adaptor, CutOff, Finding, Input, Limits, Report, Source, check }
-import ./samples { Eager, Multiples, counting, numbers, read_all }
+import ./samples { Eager, Multiples, Zip, counting, numbers, read_all }
 
 fn needs<Out: Owned>(report: Report<Out>, source: Size = 0) -> List<Size?> {
   report.requests.map(request => request.demands[source].needed)
@@ -100,19 +100,6 @@ test "the item that ends a run is needed" {
   report = check(RunLengths {}, [numbers([7, 7, 8])])
   expect report.passed() and report.outputs() == [2, 1]
   expect needs(report) == [3, 4, 4, 4, 4]
-}
-
-data Zip { is_done: Bool = false }
-
-Zip is Adaptor {
-  fn next(edit self, edit input: Input<Int>) -> (Int, Int)? fails CutOff {
-    if not @is_done and input.pull(0) is some(left) and input.pull(1) is some(right) {
-      return (left, right)
-    }
-
-    @is_done = true
-    none
-  }
 }
 
 test "a zip only overreads when it loses an item of its first source" {

@@ -50,3 +50,17 @@ pub data Forward {}
 pub Forward is Adaptor {
   fn next(edit self, edit input: Input<Int>) -> Int? fails CutOff { input.pull() }
 }
+
+// Pairs the items of two sources.
+pub data Zip { is_done: Bool = false }
+
+pub Zip is Adaptor {
+  fn next(edit self, edit input: Input<Int>) -> (Int, Int)? fails CutOff {
+    if not @is_done and input.pull(0) is some(left) and input.pull(1) is some(right) {
+      return (left, right)
+    }
+
+    @is_done = true
+    none
+  }
+}

@@ -1,0 +1,77 @@
+import laziness { Finding, Limits, SizeHint, check }
+import ./samples { Eager, Forward, Multiples, Zip, counting, numbers }
+
+test "a lazy adaptor's pulls are all marked as needed" {
+  expect check(Multiples { of: 2 }, [numbers([1, 2, 4, 5])]).chart() == """
+    request  hint    answer  source  read  needed  pulls
+          0  0 to 4  2            0     2       2  ##
+          1  0 to 2  4            0     3       3  #
+          2  0 to 1  (done)       0     5       5  ##
+          3  0       (done)       0     5       5
+          4  0       (done)       0     5       5
+    # needed
+
+    Passed.
+    """
+}
+
+test "the lookahead that was claimed is told apart from the overread" {
+  report = check(Eager {}, [numbers([5, 6, 7, 8])], lookahead: 2, limits: Limits { requests: 2 })
+  expect report.chart() == """
+    request  hint       answer  source  read  needed  pulls
+          0  0 or more  5            0     5       1  #++!!
+          1  0 or more  6            0     5       2
+    # needed   + lookahead   ! overread
+
+    Request 0 read source 0 to 4 past what was shown to be needed.
+    Failed, with 1 finding. The run stopped before the adaptor's end.
+    """
+}
+
+test "a long bar is shortened, and says how long it was" {
+  expect check(Eager {}, [counting()]).chart() == """
+    request  hint       answer     source  read  needed  pulls
+          0  0 or more  (cut off)       0  1000       ?  ????????????????????(1000)/
+    ? need unknown   / refused
+
+    Request 0 was cut off at the limit of 1,000 pulls.
+    Failed, with 1 finding. The run stopped before the adaptor's end.
+    """
+}
+
+test "pulls after the end have their own mark" {
+  expect check(Forward {}, [numbers([])]).chart() == """
+    request  hint       answer  source  read  needed  pulls
+          0  0 or more  (done)       0     1       1  #
+          1  0 or more  (done)       0     1       1  x
+          2  0 or more  (done)       0     1       1  x
+    # needed   x after the end
+
+    Request 1 made 1 pull on source 0 after its end.
+    Request 2 made 1 pull on source 0 after its end.
+    Failed, with 2 findings.
+    """
+}
+
+test "each source has a line of its own" {
+  report = check(Zip {}, [counting(), numbers([9])], 1, Limits { requests_after_end: 0 })
+  expect report.chart() == """
+    request  hint       answer  source  read  needed  pulls
+          0  0 or more  (0, 9)       0     1       1  #
+                                     1     1       1  #
+          1  0 or more  (done)       0     2       1  +
+                                     1     2       2  #
+    # needed   + lookahead
+
+    Passed.
+    """
+}
+
+test "the other findings say what happened" {
+  expect "{Finding { request: 1, fault: :false_hint(SizeHint { at_most: 2 }, :at_least(3)) }}"
+    == "Request 1 came after a size hint of 0 to 2, but 3 or more followed."
+  expect "{Finding { request: 2, fault: :depends_on_unread(1) }}"
+    == "Request 2 gave an answer that depends on unread input in source 1."
+  expect "{Finding { request: 3, fault: :item_after_end }}"
+    == "Request 3 gave an item after the adaptor had said that it was done."
+}
