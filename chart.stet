@@ -36,6 +36,10 @@ pub fn draw<Out: Owned + Shown>(report: Report<Out>) -> Text {
   if not legend.is_empty() { text.add("{legend.join("   ")}\n") }
   text.add("\n")
   for finding in report.findings { text.add("{finding}\n") }
+  if used.has(:overread) {
+    text.add("If the pulls marked ! were needed, give the source an alternative that shows it.\n")
+  }
+
   text + verdict(report)
 }
 

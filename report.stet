@@ -26,7 +26,7 @@ Finding is Shown {
   fn text(self) -> Text {
     what = match @fault {
       :cut_off(pull_limit) => "was cut off at the limit of {pull_limit.with_noun("pull", "pulls")}"
-      :overread(source, ahead) => "read source {source} to {ahead} past what was shown to be needed"
+      :overread(source, ahead) => "read {ahead} more of source {source} than was shown to be needed"
       :depends_on_unread(source) => "gave an answer that depends on unread input in source {source}"
       :pull_after_end(source, count) =>
         "made {count.with_noun("pull", "pulls")} on source {source} after its end"

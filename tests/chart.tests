@@ -23,7 +23,8 @@ test "the lookahead that was claimed is told apart from the overread" {
           1  0 or more  6            0     5       2
     # needed   + lookahead   ! overread
 
-    Request 0 read source 0 to 4 past what was shown to be needed.
+    Request 0 read 4 more of source 0 than was shown to be needed.
+    If the pulls marked ! were needed, give the source an alternative that shows it.
     Failed, with 1 finding. The run stopped before the adaptor's end.
     """
 }
