@@ -1,6 +1,8 @@
 // How a run ends, and what an adaptor may do once it has.
 
 import laziness { Adaptor, CutOff, Finding, Input, Limits, check }
+import sim
+import tasks
 import ./samples { Eager, Forward, Multiples, counting, numbers }
 
 test "each request is charged with its own pulls" {
@@ -96,4 +98,22 @@ UntilZero is Adaptor {
 test "an item after the adaptor's own end is reported" {
   expect check(UntilZero {}, [numbers([1, 0, 0, 2, 3])]).findings
     == [Finding { request: 3, fault: :item_after_end }]
+}
+
+// Tries again whenever a pull fails.
+data Retrying {}
+
+Retrying is Adaptor {
+  fn next(edit self, edit input: Input<Int>) -> Int? fails CutOff {
+    loop {
+      _ = input.pull() catch _ { continue }
+    }
+  }
+}
+
+test "an adaptor that won't be cut off causes a panic, and not a hang" {
+  sim.allow_panics(1)
+  expect tasks.isolated(() => check(Retrying {}, [counting()]).passed()) fails tasks.StopReport {
+    ..,
+  }
 }
