@@ -12,3 +12,13 @@
 4. An adaptor that reads further ahead than it claims never passes.
 5. Every pull after a source's end is reported, and so is every item after the adaptor's own end.
 6. An adaptor is only said to depend on unread input if two runs show it.
+
+## Other rules
+- Requests and sources are numbered from 0, in the chart as in the report.
+- An overread is reported on a request that reads on, and not on the later ones that only use up what was read.
+- The pull that goes over the limit is recorded as refused. Whatever that request then returns is ignored, and its need isn't judged.
+- Several sources share one pull limit.
+- While one source is varied, the others keep what was read of them, and may be made longer. So a zip needs a lookahead of 1 only if it loses an item.
+- A varied run that is cut off shows neither a need nor a dependence.
+- Using a source's hint to skip a pull that would have found its end isn't a dependence on unread input.
+- Two outputs that each hold a NaN count as the same answer.
