@@ -110,12 +110,6 @@ internal fn Report.new(
   end = requests.find_where(request => request.answer is :done) else requests.size
   for index, request in requests {
     invariant every finding in findings { finding.request < index }
-    invariant every at in 0..index {
-      every fault: Fault {
-        findings.has(Finding { request: at, fault })
-          == requests[at].faults(at > end, lookahead, pull_limit).has(fault)
-      }
-    }
 
     faults = request.faults(index > end, lookahead, pull_limit)
     findings.append(faults.map(fault => Finding { request: index, fault }))

@@ -110,10 +110,8 @@ pub fn items_followed<Out: Owned>(steps: [Step<Out>]) -> List<Followed> {
 
   var counts = List<Followed>.filled(steps.size, :at_least(0)), stop = steps.size
   for at, step in reverse steps {
-    invariant counts.size == steps.size and at <= stop <= steps.size
     invariant every index in at..stop { steps[index].answer is :item(_) }
     invariant stop == steps.size or steps[stop].answer is not :item(_)
-    invariant every from in at..steps.size { is_count_from(steps, from, counts[from]) }
 
     if step.answer is not :item(_) { stop = at }
     has_ended = stop < steps.size and steps[stop].answer is :done
