@@ -2,6 +2,7 @@
 
 ## Open questions about the spec
 - **What is lookahead measured from?** We take it to be the input that has been read, less the input that the answers so far needed. The need is found by varying the input, so a filter that skips ten items has no lookahead, and the user doesn't have to write a formula for it.
+- **Is a pull needed if another source's hint had already settled the answer?** We say no. So a zip that has seen that its second source is empty, and still looks for the end of its first, needs a lookahead of 1.
 - **Is the pull limit for one request, or for a whole run?** We take it to be for one request, so that asking for more outputs never gets a lazy adaptor cut off.
 - **Is it a fault to pass a request on to a source that has ended, if the adaptor itself has already said that it's done?** We say yes, and the user can turn those requests off.
 
@@ -18,7 +19,7 @@
 - An overread is reported on a request that reads on, and not on the later ones that only use up what was read.
 - The pull that goes over the limit is recorded as refused. Whatever that request then returns is ignored, and its need isn't judged.
 - Several sources share one pull limit.
-- While one source is varied, the others keep what was read of them, and may be made longer. So a zip needs a lookahead of 1 only if it loses an item.
+- While one source is varied, the others keep all that the adaptor learned of them in the whole run: what it read, and the size of each whose hint it asked for. The rest may change. So a zip that asks for no hints needs a lookahead of 1 only if it loses an item.
 - A varied run that is cut off shows neither a need nor a dependence.
 - Using a source's hint to skip a pull that would have found its end isn't a dependence on unread input.
 - Two outputs that each hold a NaN count as the same answer.

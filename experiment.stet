@@ -47,7 +47,7 @@ pub fn Experiment.needs(self, source: Size) -> List<Size> {
 // Takes a run as close to a request as it can go without learning anything about input that the
 // request is the first to read. Varied runs are forked from there, which saves repeating the rest.
 fn Experiment.advance(self, edit run: Run<A>, request: Size) {
-  while run.requests_made < request and not @steps[run.requests_made].has_seen_hint {
+  while run.requests_made < request and @steps[run.requests_made].hints_seen.is_empty() {
     _ = run.request()
   }
 }
@@ -75,22 +75,18 @@ fn Experiment.first_to_need(
   first
 }
 
-// What the other sources may be while one is varied: as they are, or longer wherever their ends
-// weren't seen. Without the second, a zip of two equal lengths would seem to have had no need to
-// look for the end of the first, though it couldn't have known that the other had ended too.
+// What the other sources may be while one is varied: as they are, or others that the adaptor
+// couldn't have told from them. Without the second, a zip of two equal lengths would seem to have
+// had no need to look for the end of the first, though it couldn't have known that the other had
+// ended too. If it could tell them apart, a changed answer might be their doing and prove nothing.
 fn Experiment.surroundings(self) -> List<List<Source<A.In>>> {
   if @sources.size == 1 or @steps.is_empty() { return [@sources] }
-  read = @steps[@steps.size - 1].read
-  longer = List.filled_by(@sources.size, index => {
-    source = @sources[index]
-    if source.reaches(read[index]) {
-      source.extended(read[index], @limits.varied_items)
-    } else {
-      source
-    }
+  last = @steps[@steps.size - 1]
+  lookalikes = List.filled_by(@sources.size, index => {
+    @sources[index].lookalike(last.read[index], last.hints_seen.has(index), @limits.varied_items)
   })
 
-  [@sources, longer]
+  [@sources, lookalikes]
 }
 
 // The requests whose answers change with a part of a source that hasn't been read. The only way to
@@ -99,7 +95,7 @@ pub fn Experiment.dependent_requests(self, source: Size) -> Set<Size> {
   answered = @answered()
   var dependent = Set<Size>(), start = Run(@adaptor, @sources, @limits)
   for request, step in answered {
-    if not step.has_seen_hint { continue }
+    if step.hints_seen.is_empty() { continue }
 
     // One run covers all the requests that leave the source at the same position.
     unread = step.read[source]

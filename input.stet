@@ -21,7 +21,8 @@ CutOff is Shown {
 pub unique type Input<Item: Owned + Copy> {
   sources: List<Source<Item>>,
   ledger: Ledger,
-  internal readonly has_shown_hint: Bool = false,
+  // The sources whose size hints the adaptor has asked for.
+  internal readonly hints_seen: List<Size> = [],
 }
 
 internal fn Input.new(sources: [Source<Item>], pull_limit: Size) -> Input<Item> {
@@ -62,7 +63,7 @@ pub fn Input.pull(edit self, source: Size = 0) -> Item? fails CutOff {
 pub fn Input.size_hint(edit self, source: Size = 0) -> SizeHint {
   require source < @source_count()
 
-  @has_shown_hint = true
+  @hints_seen.push_unique(source)
   @hints()[source]
 }
 

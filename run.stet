@@ -39,8 +39,8 @@ pub data Step<Out: Owned> {
   answer: Answer<Out>,
   pulls: List<Pull>,
   read: List<Size>,
-  // Whether this request, or an earlier one, asked a source for its size hint.
-  has_seen_hint: Bool,
+  // The sources that this request, or an earlier one, asked for a size hint.
+  hints_seen: List<Size>,
 }
 
 // An adaptor that is partway through its input.
@@ -74,7 +74,7 @@ pub fn Run.request(edit self) -> Step<A.Out> {
     answer,
     pulls: @input.close_request(),
     read: @input.positions_read(),
-    has_seen_hint: @input.has_shown_hint,
+    hints_seen: @input.hints_seen,
   }
 }
 

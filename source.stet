@@ -110,16 +110,31 @@ internal fn Source.variations(self, position: Size, tail_size: Size) -> List<Sou
   var varied = [@changed(position, :end)].list()
   for value in values { varied.push(@changed(position, :replace(value))) }
   for value in values { varied.push(@changed(position, :repeat([value], tail_size))) }
-  varied.push(@extended(position, tail_size))
+  varied.push(@changed(position, :repeat(@mix(position, tail_size), tail_size)))
   varied
 }
 
-// This source up to a position, and then a mix of its alternatives and its own first items.
-internal fn Source.extended(self, position: Size, tail_size: Size) -> Source<Item> {
-  require @reaches(position)
+// A source that agrees with all that an adaptor has learned about this one, and goes on with other
+// items. A hint gives away the size, so that only changes if no hint was seen.
+internal fn Source.lookalike(
+  self,
+  read: Size,
+  is_hint_seen: Bool,
+  tail_size: Size,
+) -> Source<Item> {
+  if not @reaches(read) { return self }
+  left = if is_hint_seen and @gives_hints and @size() is some(size) {
+    size - read
+  } else {
+    tail_size
+  }
 
-  first_items = List.filled_by(min(position, tail_size), index => @item(index))
-  @changed(position, :repeat(@alternatives.value + first_items, tail_size))
+  @changed(read, :repeat(@mix(read, tail_size), left))
+}
+
+// The alternatives, and then up to `limit` of this source's first items from before a position.
+fn Source.mix(self, position: Size, limit: Size) -> List<Item> {
+  @alternatives.value + List.filled_by(min(position, limit), index => @item(index))
 }
 
 fn Source.changed(self, position: Size, take change: Change<Item>) -> Source<Item> {

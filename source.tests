@@ -19,3 +19,11 @@ test "no variation changes what comes before it" (items: List<u8>, pick: u8, tai
     expect varied.all_items()[..position] == items[..position]
   }
 }
+
+test "a lookalike keeps what was read, and the size if a hint gave that away" {
+  source = Source.finite([1, 2, 3], [9])
+  expect source.lookalike(1, false, 4).all_items() == [1, 9, 1, 9, 1]
+  expect source.lookalike(1, true, 4).all_items() == [1, 9, 1]
+  expect source.without_hints().lookalike(1, true, 4).all_items() == [1, 9, 1, 9, 1]
+  expect source.lookalike(4, false, 4).all_items() == [1, 2, 3]
+}

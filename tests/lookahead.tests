@@ -1,11 +1,7 @@
 // What each answer needed, set against what was read.
 
-import laziness { Adaptor, CutOff, Finding, Input, Limits, Report, Source, check }
-import ./samples { Eager, Multiples, Zip, counting, numbers, read_all }
-
-fn needs<Out: Owned>(report: Report<Out>, source: Size = 0) -> List<Size?> {
-  report.requests.map(request => request.demands[source].needed)
-}
+import laziness { Adaptor, CutOff, Finding, Input, Limits, Source, check }
+import ./samples { Eager, Multiples, Zip, counting, needs, numbers, read_all }
 
 test "the items that a filter skips aren't lookahead" (items: List<Int>) {
   expect check(Multiples { of: 3 }, [numbers(items)]).passed()

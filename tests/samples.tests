@@ -1,6 +1,6 @@
 // Adaptors and sources that several test files use.
 
-import laziness { Adaptor, CutOff, Input, SizeHint, Source }
+import laziness { Adaptor, CutOff, Input, Report, SizeHint, Source }
 
 const alternatives: List<Int> = [0, 1, -1]
 
@@ -9,6 +9,10 @@ pub fn numbers(items: [Int]) -> Source<Int> { Source.finite(items, alternatives)
 pub fn counting() -> Source<Int> { Source.endless(position_itself, alternatives) }
 
 fn position_itself(position: Size) -> Int { position }
+
+pub fn needs<Out: Owned>(report: Report<Out>, source: Size = 0) -> List<Size?> {
+  report.requests.map(request => request.demands[source].needed)
+}
 
 // Keeps the multiples of a number. It has no faults.
 pub data Multiples { of: Int, is_done: Bool = false }
