@@ -9,6 +9,14 @@ test "each source is read in order, at its own pace" {
   expect input.close_request().map(pull => pull.source) == [1, 1, 0, 1, 0, 0]
 }
 
+test "each source's hint says what that source has left" {
+  var input = Input([Source.finite([1, 2], [0]), Source.finite([3, 4, 5, 6], [0])], 9)
+  for source in [1, 1, 1, 0] { _ = input.pull(source) }
+  expect input.size_hint(0) == SizeHint.exactly(1) and input.size_hint(1) == SizeHint.exactly(1)
+  for source in [0, 0, 0] { _ = input.pull(source) }
+  expect input.hints() == [SizeHint.exactly(0), SizeHint.exactly(1)]
+}
+
 test "the pull that goes over the limit fails" {
   var input = Input([Source.endless(square, [0])], 1)
   expect input.pull() == 0

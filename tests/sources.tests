@@ -1,7 +1,7 @@
 // Adaptors that read several sources.
 
-import laziness { Adaptor, CutOff, Finding, Input, Source, check }
-import ./samples { Zip, needs, numbers, read_all }
+import laziness { Adaptor, CutOff, Finding, Input, Limits, SizeHint, Source, check }
+import ./samples { Zip, counting, needs, numbers, read_all }
 
 // A zip that stops once its second source says that it's empty. It may first read the rest of the
 // other one, for nothing.
@@ -68,4 +68,80 @@ ZipUntilNine is Adaptor {
 
 test "a hint gives away a source's size, but not its unread items" {
   expect check(ZipUntilNine {}, [numbers([1]), numbers([2, 9])]).passed()
+}
+
+// Makes the same pulls for every request, and gives what the first of them got.
+data Pulling { sources: List<Size> }
+
+Pulling is Adaptor {
+  fn next(edit self, edit input: Input<Int>) -> Int? fails CutOff {
+    @sources.map(source => input.pull(source))[0]
+  }
+}
+
+const one_request = Limits { requests: 1 }
+
+test "each source's overread is measured and reported by itself" {
+  sources = [counting(), counting(), counting()]
+  adaptor = Pulling { sources: [0, 2, 1, 2, 0, 2, 1] }
+  expect check(adaptor, sources, 0, one_request).findings.map(finding => finding.fault)
+    == [:overread(0, 1), :overread(1, 2), :overread(2, 3)]
+  expect check(adaptor, sources, 2, one_request).findings.map(finding => finding.fault)
+    == [:overread(2, 3)]
+  expect check(adaptor, sources, 3, one_request).passed()
+}
+
+test "pulls after an end are counted, and blamed on the source that they were made on" {
+  sources = [numbers([5]), numbers([]), numbers([])]
+  expect check(Pulling { sources: [0, 1, 2, 2, 1, 2, 1, 2, 2] }, sources, 1, one_request).findings
+    == [
+      Finding { request: 0, fault: :pull_after_end(1, 2) },
+      Finding { request: 0, fault: :pull_after_end(2, 4) },
+    ]
+}
+
+test "several sources share one pull limit" {
+  sources = [counting(), counting(), numbers([])]
+  limits = Limits { requests: 1, pulls_per_request: 3 }
+  expect check(Pulling { sources: [0, 1, 2, 0] }, sources, 9, limits).passed()
+  expect check(Pulling { sources: [0, 1, 2, 0, 2] }, sources, 9, limits).findings
+    == [Finding { request: 0, fault: :cut_off(3) }]
+}
+
+// Gives all of each source in turn. It promises what they have left between them.
+data Chain { current: Size = 0 }
+
+Chain is Adaptor {
+  fn next(edit self, edit input: Input<Int>) -> Int? fails CutOff {
+    while @current < input.source_count() {
+      if input.pull(@current) is some(item) { return item }
+      @current += 1
+    }
+
+    none
+  }
+
+  fn size_hint(self, sources: [SizeHint]) -> SizeHint {
+    at_least = sources.sum(hint => hint.at_least)
+    is_bounded = sources.all(hint => hint.at_most is not none)
+    if is_bounded { SizeHint.exactly(at_least) } else { SizeHint { at_least } }
+  }
+}
+
+test "an adaptor's hint is worked out from each source's own" {
+  report = check(Chain {}, [numbers([1, 2]), numbers([3, 4, 5])])
+  expect report.passed()
+  expect report.requests.map(request => request.hint)
+    == [5, 4, 3, 2, 1, 0, 0, 0].map(left => SizeHint.exactly(left))
+
+  partly = check(Chain {}, [numbers([1]).without_hints(), numbers([2, 3])])
+  expect partly.passed()
+  expect partly.requests.map(request => request.hint)
+    == [2, 2, 1, 0, 0, 0].map(at_least => SizeHint { at_least })
+}
+
+test "by default there are 100 more requests than all the finite sources have items" {
+  finite = [numbers([1]), numbers(List.filled(150, 2)).without_hints()]
+  expect check(Chain {}, finite).reached_end()
+  expect check(Chain {}, finite.list() + [counting(), numbers([3, 4])]).requests.size == 253
 }
