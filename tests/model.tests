@@ -1,109 +1,83 @@
-// Makes up adaptors, as small state machines over bits, and compares each report with a plain
-// model. The model shares no code with the package. It always starts from the top, and tries every
-// way that the input could have gone on.
+// Compares the reports on made-up adaptors with a plain model. The model shares no code with the
+// package. It always starts from the top, and tries every way that the input could have gone on.
 
-import laziness { Adaptor, Answer, CutOff, Input, Limits, Report, Source, check }
+import laziness { Answer, Demand, Fault, Followed, Limits, Pull, SizeHint, check }
 import random
+import ./machines { Machine, Tape, bit_lists, longest_input, random_machine, random_tape }
 
 const request_limit = 6
 const pull_limit = 3
-const longest_input = 4
 
-// Each number is the state to go to, apart from the item that `give` gives.
-type Action =
-  | pull(on_zero: Size, on_one: Size, on_end: Size)
-  | give(item: Int, then: Size)
-  | give_last_pulled(then: Size)
-  | give_hint(then: Size)
-  | finish(then: Size)
+// Something that a machine was told about its input.
+type Sight = item(Int?) | hint(SizeHint)
 
-data Machine { actions: List<Action>, state: Size = 0, last_pulled: Int = 0 }
-
-Machine is Adaptor {
-  fn next(edit self, edit input: Input<Int>) -> Int? fails CutOff {
-    while @actions[@state] is :pull(_, _, _) { @receive(input.pull()) }
-    hint = if @actions[@state] is :give_hint(_) { input.size_hint().at_least } else { 0 }
-    @respond(hint)
-  }
+// One request in the model. `read` counts each source's end as a position.
+data Turn {
+  hint: SizeHint,
+  read: List<Int>,
+  answer: Answer<Int> = :cut_off,
+  pulls: List<Pull> = [],
+  seen: List<Sight> = [],
 }
 
-fn Machine.receive(edit self, item: Int?) {
-  :pull(on_zero, on_one, on_end) = copy @actions[@state] else panic("it isn't pulling")
-  @state = if item is none { on_end } else if item == 0 { on_zero } else { on_one }
-  @last_pulled = item else -1
+fn Tape.hint(self, read: Int) -> SizeHint {
+  left = max(@items.size - read, 0)
+  if @gives_hints { SizeHint { at_least: left, at_most: left } } else { SizeHint {} }
 }
 
-fn Machine.respond(edit self, hint: Int) -> Int? {
-  (output, then): (Int?, Size) = match @actions[@state] {
-    :give(item, then) => (item, then)
-    :give_last_pulled(then) => (@last_pulled, then)
-    :give_hint(then) => (hint, then)
-    :finish(then) => (none, then)
-    :pull(_, _, _) => panic("it's still pulling")
-  }
-
-  @state = then
-  output
-}
-
-fn random_machine(edit rng: random.Rng) -> Machine {
-  size = 2 + rng.below(5)
-  actions = List<Action>.filled_by(size, _ => match rng.below(12) {
-    0..=5 => :pull(rng.below(size), rng.below(size), rng.below(size))
-    6 | 7 => :give(rng.below(2), rng.below(size))
-    8 | 9 => :give_last_pulled(rng.below(size))
-    10 => :give_hint(rng.below(size))
-    else => :finish(rng.below(size))
-  })
-
-  Machine { actions }
-}
-
-// One request in the model. `pulled` counts every pull so far that wasn't refused.
-data Turn { answer: Answer<Int>, pulled: Int, late_pulls: Int }
-
-fn play(start: Machine, items: [Int], requests: Int) -> List<Turn> {
-  var machine = copy start, turns = List<Turn>(), pulled = 0
-  for _ in 0..requests {
-    var late_pulls = 0
-    while machine.actions[machine.state] is :pull(_, _, _) {
-      if pulled > items.size {
-        if late_pulls == pull_limit {
-          return turns + [Turn { answer: :cut_off, pulled, late_pulls }]
-        }
-
-        late_pulls += 1
+fn take_turn(edit machine: Machine, tapes: [Tape], read: [Int]) -> Turn {
+  var turn = Turn { hint: tapes[machine.promises].hint(read[machine.promises]), read }
+  var pulls_left = pull_limit
+  loop {
+    action = copy machine.actions[machine.state]
+    if action is :pull(source, _, _, _) {
+      (tape, at) = (tapes[source], turn.read[source])
+      is_late = not tape.is_endless and at > tape.items.size
+      if is_late or tape.is_endless { pulls_left -= 1 }
+      if pulls_left < 0 {
+        turn.pulls.push(Pull { source, outcome: :refused })
+        return turn
       }
 
-      machine.receive(items.get(pulled))
-      pulled += 1
+      item = tape.get(at)
+      turn.pulls.push(Pull {
+        source,
+        outcome: if is_late { :after_end } else if item is none { :end } else { :item(at) },
+      })
+
+      if not is_late { turn.read[source] += 1 }
+      turn.seen.push(:item(item))
+      machine.receive(item)
+      continue
     }
 
-    output = machine.respond(max(items.size - pulled, 0))
-    turns.push(Turn {
-      answer: if output is some(item) { :item(item) } else { :done },
-      pulled,
-      late_pulls,
-    })
+    var hint = SizeHint {}
+    if action is :peek(source, _, _) | :give_hint(source, _) {
+      hint = tapes[source].hint(turn.read[source])
+      turn.seen.push(:hint(hint))
+    }
+
+    if action is not :peek(_, _, _) {
+      turn.answer = if machine.respond(hint) is some(item) { :item(item) } else { :done }
+      return turn
+    }
+
+    machine.receive_hint(hint)
+  }
+}
+
+fn play(start: Machine, tapes: [Tape], requests: Int) -> List<Turn> {
+  var machine = copy start, turns = List<Turn>()
+  while turns.size < requests and turns.last()?.answer != :cut_off {
+    turns.push(take_turn(edit machine, tapes, turns.last()?.read else tapes.map(_ => 0)))
   }
 
   turns
 }
 
-fn bit_lists(longest: Int) -> List<List<Int>> {
-  var lists = List<List<Int>>()
-  for size in 0..=longest {
-    for bits in 0..(1 << size) { lists.push(List.filled_by(size, at => (bits >> at) & 1)) }
-  }
-
-  lists
-}
-
-const continuations = bit_lists(longest_input)
-
-// The first request that's answered differently on other items, and how it went.
-fn first_difference(machine: Machine, turns: [Turn], items: [Int]) -> (Int, Turn)? {
-  for request, turn in play(machine, items, turns.size) {
+// The first request that's answered differently on other tapes, and how it went.
+fn first_difference(machine: Machine, turns: [Turn], tapes: [Tape]) -> (Int, Turn)? {
+  for request, turn in play(machine, tapes, turns.size) {
     if turn.answer is :cut_off or turns[request].answer is :cut_off { return none }
     if turn.answer != turns[request].answer { return (request, turn) }
   }
@@ -111,92 +85,170 @@ fn first_difference(machine: Machine, turns: [Turn], items: [Int]) -> (Int, Turn
   none
 }
 
-// How many of the positions that were read are shown to be needed, if these may follow a position.
-fn need(
+fn Tape.first_items(self, count: Int) -> List<Int> {
+  List.filled_by(count, at => @get(at) else panic("it's too short"))
+}
+
+fn Tape.reaches(self, position: Int) -> Bool { @is_endless or position <= @items.size }
+
+fn Tape.continued(self, position: Int, tail: [Int]) -> Tape {
+  Tape { items: @first_items(position) + tail, gives_hints: @gives_hints }
+}
+
+// What README.md promises to try. The source ends, has one item changed, or goes on with one item.
+fn Tape.promised_variations(self, position: Int) -> List<Tape> {
+  rest = @items[min(position + 1, @items.size)..]
+  var varied = [@continued(position, [])].list()
+  for bit in [0, 1] {
+    varied.push(Tape { ..self, items: @first_items(position) + [bit] + rest })
+    varied.push(@continued(position, List.filled(longest_input, bit)))
+  }
+
+  varied
+}
+
+fn Tape.all_variations(self, position: Int) -> List<Tape> {
+  @promised_variations(position) + bit_lists.map(tail => @continued(position, tail))
+}
+
+fn with_tape(tapes: [Tape], source: Int, tape: Tape) -> List<Tape> {
+  List.filled_by(tapes.size, at => if at == source { tape } else { tapes[at] })
+}
+
+// Every short way that the tapes other than `source` could go on from where they were read to.
+fn other_worlds(tapes: [Tape], source: Int, read: [Int]) -> List<List<Tape>> {
+  var worlds = [copy tapes].list()
+  for other, tape in tapes {
+    if other == source or not tape.reaches(read[other]) { continue }
+    endings = bit_lists.map(tail => tape.continued(read[other], tail))
+    worlds += worlds.flat_map(world => endings.map(ending => with_tape(world, other, ending)))
+  }
+
+  worlds
+}
+
+// Whether varying one source from a position on, and nothing else, changes an answer. That has to
+// be in a world where the machine is told just what it was told in this one.
+fn is_needed(machine: Machine, turns: [Turn], world: [Tape], source: Int, position: Int) -> Bool {
+  play(machine, world, turns.size).map(turn => turn.seen) == turns.map(turn => turn.seen)
+    and changes_answer(machine, turns, world, source, world[source].all_variations(position))
+}
+
+fn changes_answer(machine: Machine, turns: [Turn], tapes: [Tape], source: Int, by: [Tape]) -> Bool {
+  by.any(tape => first_difference(machine, turns, with_tape(tapes, source, tape)) is not none)
+}
+
+// Whether a variation changes the last of these turns, and none before it, without being read.
+fn changes_unread(machine: Machine, turns: [Turn], tapes: [Tape], source: Int, by: [Tape]) -> Bool {
+  by.any(tape => {
+    first_difference(machine, turns, with_tape(tapes, source, tape)) is some((request, turn))
+      and request == turns.size - 1
+      and turn.read[source] <= turns[request].read[source]
+  })
+}
+
+// The package only tries some variations. So all that it finds has to be real, and it has to find
+// all that the promised ones show.
+fn expect_true_demand(
   machine: Machine,
-  items: [Int],
-  turns: [Turn],
-  tails_at: fn(Int) -> List<List<Int>>,
-) -> Int {
-  for position in reverse 0..min(turns[turns.size - 1].pulled, items.size + 1) {
-    for tail in tails_at(position) {
-      if first_difference(machine, turns, items[..position] + tail) is not none {
-        return position + 1
-      }
+  tapes: [Tape],
+  run: [Turn],
+  request: Int,
+  source: Int,
+  demand: Demand,
+) {
+  (turns, tape, read) = (run[..request + 1], tapes[source], run[request].read[source])
+  expect demand.read == read
+  expect (demand.needed is none) == (run[request].answer is :cut_off)
+  if demand.needed is some(needed) {
+    expect needed <= read
+    expect needed == 0
+      or is_needed(machine, turns, tapes, source, needed - 1)
+      or other_worlds(tapes, source, run[run.size - 1].read)
+        .any(world => is_needed(machine, turns, world, source, needed - 1))
+    for position in needed..read {
+      expect not changes_answer(machine, turns, tapes, source, tape.promised_variations(position))
     }
   }
 
-  0
+  if demand.depends_on_unread {
+    expect changes_unread(machine, turns, tapes, source, tape.all_variations(read))
+  } else if tape.reaches(read) {
+    expect not changes_unread(machine, turns, tapes, source, tape.promised_variations(read))
+  }
 }
 
-// The source ends, has one item changed, or goes on with the same item.
-fn promised_tails(items: [Int], position: Int) -> List<List<Int>> {
-  rest = items[min(position + 1, items.size)..]
-  [
-    [],
-    [0].list() + rest,
-    [1].list() + rest,
-    List.filled(longest_input, 0),
-    List.filled(longest_input, 1),
-  ]
+fn expected_faults(run: [Turn], request: Int, demands: [Demand], lookahead: Size) -> List<Fault> {
+  turn = run[request]
+  count = run[request..].find_where(later => later.answer is not :item(_)) else (run.size - request)
+  is_exact = run.get(request + count)?.answer == :done
+  followed: Followed = if is_exact { :exactly(count) } else { :at_least(count) }
+
+  var faults = List<Fault>()
+  if (turn.hint.at_most is some(most) and count > most)
+      or (is_exact and count < turn.hint.at_least) {
+    faults.push(:false_hint(turn.hint, followed))
+  }
+
+  if turn.answer is :cut_off { faults.push(:cut_off(pull_limit)) }
+  if turn.answer is :item(_) and run[..request].any(earlier => earlier.answer is :done) {
+    faults.push(:item_after_end)
+  }
+
+  for source, demand in demands {
+    has_moved = turn.read[source] > (run.get(request - 1)?.read[source] else 0)
+    ahead = demand.read - (demand.needed else demand.read)
+    if has_moved and ahead > lookahead { faults.push(:overread(source, ahead)) }
+    if demand.depends_on_unread { faults.push(:depends_on_unread(source)) }
+    late = turn.pulls.count(pull => pull.source == source and pull.outcome is :after_end)
+    if late > 0 { faults.push(:pull_after_end(source, late)) }
+  }
+
+  faults
 }
 
-fn expect_same_as_model(machine: Machine, items: [Int], lookahead: Size) {
+fn expect_same_as_model(machine: Machine, tapes: [Tape], lookahead: Size) {
   limits = Limits {
     requests: request_limit,
     pulls_per_request: pull_limit,
     varied_items: longest_input,
   }
 
-  report = check(machine, [Source.finite(items, [0, 1])], lookahead, limits)
-  turns = play(machine, items, request_limit + 2)
-  end = turns.first_items(request_limit).find_where(turn => turn.answer is :done)
-  expect report.requests.size
-    == min(turns.size, if end is some(at) { at + 3 } else { request_limit })
+  report = check(machine, tapes.map(tape => tape.source()), lookahead, limits)
+  end = play(machine, tapes, request_limit).find_where(turn => turn.answer is :done)
+  run = play(machine, tapes, if end is some(at) { at + 3 } else { request_limit })
+  expect report.requests.map(request => (request.hint, request.answer, request.pulls))
+    == run.map(turn => (turn.hint, turn.answer, turn.pulls))
 
-  var charged = 0, most_ahead = 0
+  var most_ahead = 0
   for index, request in report.requests {
-    turn = turns[index]
-    so_far = turns[..index + 1]
-    faults =
-      report.findings.filter(finding => finding.request == index).map(finding => finding.fault)
-    expect request.answer == turn.answer
-    charged += request.pulls.count(pull => pull.outcome is not :refused)
-    expect charged == turn.pulled
-    expect faults.has(:pull_after_end(0, turn.late_pulls)) == (turn.late_pulls > 0)
-    expect faults.has(:cut_off(pull_limit)) == (turn.answer is :cut_off)
-
-    demand = request.demands[0]
-    expect demand.read == min(turn.pulled, items.size + 1)
-    expect (demand.needed is none) == (turn.answer is :cut_off)
-    needed = demand.needed else continue
-    expect needed <= need(machine, items, so_far, _ => continuations)
-    expect needed >= need(machine, items, so_far, position => promised_tails(items, position))
-    most_ahead = max(most_ahead, demand.read - needed)
-
-    if faults.has(:depends_on_unread(0)) {
-      expect continuations.any(tail => changes_unread(machine, so_far, items[..demand.read], tail))
-    } else if demand.read <= items.size {
-      expect not promised_tails(items, demand.read)
-        .any(tail => changes_unread(machine, so_far, items[..demand.read], tail))
+    expect request.demands.size == tapes.size
+    for source, demand in request.demands {
+      expect_true_demand(machine, tapes, run, index, source, demand)
+      most_ahead = max(most_ahead, demand.read - (demand.needed else demand.read))
     }
+
+    expect report.findings.filter(finding => finding.request == index).map(finding => finding.fault)
+      == expected_faults(run, index, request.demands, lookahead)
   }
 
   expect report.findings.any(finding => finding.fault is :overread(_, _))
     == (most_ahead > lookahead)
 }
 
-// Whether a tail changes the last of these turns, and none before it, without being read.
-fn changes_unread(machine: Machine, turns: [Turn], read: [Int], tail: [Int]) -> Bool {
-  first_difference(machine, turns, read + tail) is some((request, turn))
-    and request == turns.size - 1
-    and turn.pulled <= read.size
-}
-
-test "the reports on made-up adaptors agree with the model" {
+test "the reports on one finite source agree with the model" {
   var rng = random.new(each(0..10))
   for _ in 0..300 {
-    machine = random_machine(edit rng)
-    expect_same_as_model(machine, continuations[rng.below(continuations.size)], rng.below(3))
+    tape = Tape { items: bit_lists[rng.below(bit_lists.size)] }
+    expect_same_as_model(random_machine(edit rng, 1), [tape], rng.below(3))
+  }
+}
+
+test "the reports on up to three sources of any kind agree with the model" {
+  sources = each(1..=3)
+  var rng = random.new(each(0..10))
+  for _ in 0..300 {
+    tapes = List.filled_by(sources, _ => random_tape(edit rng))
+    expect_same_as_model(random_machine(edit rng, sources), tapes, rng.below(3))
   }
 }

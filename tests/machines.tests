@@ -1,0 +1,118 @@
+// Made-up adaptors, as small state machines over bits, and made-up sources to run them on.
+
+import laziness { Adaptor, CutOff, Input, SizeHint, Source }
+import random
+
+pub const longest_input = 4
+
+// Each `on_` or `then` is the state to go to.
+pub type Action =
+  | pull(source: Size, on_zero: Size, on_one: Size, on_end: Size)
+  // Asks for a source's hint, and acts on whether it says that nothing is left.
+  | peek(source: Size, on_empty: Size, on_more: Size)
+  | give(item: Int, then: Size)
+  | give_last_pulled(then: Size)
+  | give_hint(source: Size, then: Size)
+  | finish(then: Size)
+
+pub data Machine {
+  actions: List<Action>,
+  // The source whose hint it passes on as its own.
+  promises: Size,
+  state: Size = 0,
+  last_pulled: Int = 0,
+}
+
+pub Machine is Adaptor {
+  fn next(edit self, edit input: Input<Int>) -> Int? fails CutOff {
+    loop {
+      match copy @actions[@state] {
+        :pull(source, _, _, _) => @receive(input.pull(source))
+        :peek(source, _, _) => @receive_hint(input.size_hint(source))
+        :give_hint(source, _) => return @respond(input.size_hint(source))
+        else => return @respond(SizeHint {})
+      }
+    }
+  }
+
+  fn size_hint(self, sources: [SizeHint]) -> SizeHint { sources[@promises] }
+}
+
+pub fn Machine.receive(edit self, item: Int?) {
+  :pull(_, on_zero, on_one, on_end) = copy @actions[@state] else panic("it isn't pulling")
+  @state = if item is none { on_end } else if item == 0 { on_zero } else { on_one }
+  @last_pulled = item else -1
+}
+
+pub fn Machine.receive_hint(edit self, hint: SizeHint) {
+  :peek(_, on_empty, on_more) = copy @actions[@state] else panic("it isn't peeking")
+  @state = if hint.at_most == 0 { on_empty } else { on_more }
+}
+
+pub fn Machine.respond(edit self, hint: SizeHint) -> Int? {
+  (output, then): (Int?, Size) = match @actions[@state] {
+    :give(item, then) => (item, then)
+    :give_last_pulled(then) => (@last_pulled, then)
+    :give_hint(_, then) => (hint.at_least, then)
+    :finish(then) => (none, then)
+    :pull(_, _, _, _) | :peek(_, _, _) => panic("it's still reading")
+  }
+
+  @state = then
+  output
+}
+
+// A peek only leads to later states, since a loop of them would never pull and never end.
+pub fn random_machine(edit rng: random.Rng, sources: Size) -> Machine {
+  size = 2 + rng.below(5)
+  actions = List<Action>.filled_by(size, state => {
+    source = rng.below(sources)
+    later = size - state - 1
+    match rng.below(14) {
+      0..=5 => :pull(source, rng.below(size), rng.below(size), rng.below(size))
+      6 | 7 => :give(rng.below(2), rng.below(size))
+      8 | 9 => :give_last_pulled(rng.below(size))
+      10 => :give_hint(source, rng.below(size))
+      11 | 12 if later > 0 =>
+        :peek(source, state + 1 + rng.below(later), state + 1 + rng.below(later))
+      else => :finish(rng.below(size))
+    }
+  })
+
+  Machine { actions, promises: rng.below(sources) }
+}
+
+// A source as plain data. If it's endless, its items are followed by bits that alternate.
+pub data Tape { items: List<Int>, is_endless: Bool = false, gives_hints: Bool = true }
+
+pub fn Tape.get(self, position: Int) -> Int? {
+  @items.get(position) else if @is_endless { some(position % 2) } else { none }
+}
+
+pub fn Tape.source(self) -> Source<Int> {
+  if @is_endless { return Source.endless(endless_item(_, self), [0, 1]) }
+  finite = Source.finite(@items, [0, 1])
+  if @gives_hints { finite } else { finite.without_hints() }
+}
+
+fn endless_item(position: Size, tape: Tape) -> Int { tape.get(position) else panic("it ended") }
+
+pub fn random_tape(edit rng: random.Rng) -> Tape {
+  items = List<Int>.filled_by(rng.below(longest_input + 1), _ => rng.below(2))
+  match rng.below(4) {
+    0 => Tape { items, is_endless: true, gives_hints: false }
+    1 => Tape { items, gives_hints: false }
+    else => Tape { items }
+  }
+}
+
+pub const bit_lists = bit_lists_up_to(longest_input)
+
+fn bit_lists_up_to(longest: Int) -> List<List<Int>> {
+  var lists = List<List<Int>>()
+  for size in 0..=longest {
+    for bits in 0..(1 << size) { lists.push(List.filled_by(size, at => (bits >> at) & 1)) }
+  }
+
+  lists
+}
