@@ -77,24 +77,20 @@ internal fn Report.new(
   lookahead: Size,
   pull_limit: Size,
 ) -> Report<Out> {
-  // A request has a finding exactly when it has that fault.
-  claim identical(result.requests, old requests)
-  claim every index, request in old requests {
-    result.findings.has(Finding { request: index, fault: :cut_off(pull_limit) })
-      == (request.answer is :cut_off)
-  }
+  claim identical(result.requests, old requests) and result.lookahead == lookahead
 
-  claim every index, request in old requests {
-    result.findings.has(Finding {
-      request: index,
-      fault: :false_hint(request.hint, request.followed),
-    }) == request.hint.is_false(request.followed)
-  }
-
-  claim every index, request in old requests {
-    result.findings.has(Finding { request: index, fault: :item_after_end })
-      == (request.answer is :item(_)
-        and any earlier in 0..index { (old requests)[earlier].answer is :done })
+  // The findings are exactly the faults that the requests have.
+  claim every finding in result.findings { finding.request < (old requests).size }
+  claim every index in 0..(old requests).size {
+    every fault: Fault {
+      result.findings.has(Finding { request: index, fault }) == has_fault(
+        (old requests)[index],
+        has_ended(old requests, index),
+        lookahead,
+        pull_limit,
+        fault,
+      )
+    }
   }
 
   // No report passes with a pull after the end.
@@ -119,9 +115,10 @@ internal fn Report.new(
 }
 
 fn Request.faults(self, is_after_end: Bool, lookahead: Size, pull_limit: Size) -> List<Fault> {
-  claim result.has(:cut_off(pull_limit)) == (@answer is :cut_off)
-  claim result.has(:false_hint(@hint, @followed)) == @hint.is_false(@followed)
-  claim result.has(:item_after_end) == (is_after_end and @answer is :item(_))
+  claim every fault: Fault {
+    result.has(fault) == has_fault(self, is_after_end, lookahead, pull_limit, fault)
+  }
+
   claim if result.is_empty() {
     every pull in @pulls {
       pull.source >= @demands.size or pull.outcome is not :after_end
@@ -145,4 +142,35 @@ fn Request.faults(self, is_after_end: Bool, lookahead: Size, pull_limit: Size) -
   }
 
   faults
+}
+
+// Whether the adaptor had said that it was done before this request.
+internal spec fn has_ended<Out: Owned>(requests: [Request<Out>], index: Int) -> Bool {
+  any earlier in 0..min(index, requests.size) { requests[earlier].answer is :done }
+}
+
+// What each fault means.
+internal spec fn has_fault<Out: Owned>(
+  request: Request<Out>,
+  is_after_end: Bool,
+  lookahead: Int,
+  pull_limit: Int,
+  fault: Fault,
+) -> Bool {
+  match fault {
+    :cut_off(limit) => request.answer is :cut_off and limit == pull_limit
+    :overread(source, ahead) => request.demands.get(source) is some(demand)
+      and demand.needed is some(needed)
+      and ahead == demand.read - needed
+      and ahead > lookahead
+      and any pull in request.pulls { pull.source == source and pull.outcome is :item(_) | :end }
+    :depends_on_unread(source) =>
+      request.demands.get(source) is some(demand) and demand.depends_on_unread
+    :pull_after_end(source, count) => source < request.demands.size
+      and count > 0
+      and count == request.pulls.count_of(Pull { source, outcome: :after_end })
+    :item_after_end => is_after_end and request.answer is :item(_)
+    :false_hint(hint, followed) =>
+      hint == request.hint and followed == request.followed and hint.is_false(followed)
+  }
 }
