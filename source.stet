@@ -23,6 +23,8 @@ pub type Source<Item: Owned + Copy> {
   gives_hints: Bool = true,
   variation: Variation<Item>? = none,
 }
+  // An endless source has no size to give, so making it finite doesn't change its hints.
+  claim @items.value is :listed(_) or not @gives_hints
 
 // A source that gives these items, and then ends. Its size hints are exact.
 //
@@ -55,6 +57,13 @@ pub fn Source.without_hints(self) -> Source<Item> { Source { ..self, gives_hints
 
 // What the source says about its size once this many positions have been read.
 internal fn Source.size_hint(self, read: Size) -> SizeHint {
+  // A source's own hints are honest, and exact if it gives any.
+  claim if @gives_hints and @size() is some(size) {
+    result.at_least == max(size - read, 0) and result.at_most == result.at_least
+  } else {
+    result.at_least == 0 and result.at_most is none
+  }
+
   if @gives_hints and @size() is some(size) {
     SizeHint.exactly(max(size - read, 0))
   } else {
@@ -103,6 +112,8 @@ internal fn Source.reaches(self, position: Size) -> Bool {
 internal fn Source.variations(self, position: Size, tail_size: Size) -> List<Source<Item>> {
   require @reaches(position)
 
+  claim every varied in result { varied.starts_like(self, position) }
+
   // The item before is for adaptors that look for the end of a run of equal items.
   var values = copy @alternatives.value
   if position > 0 { values.push(@item(position - 1)) }
@@ -122,6 +133,9 @@ internal fn Source.lookalike(
   is_hint_seen: Bool,
   tail_size: Size,
 ) -> Source<Item> {
+  claim result.starts_like(self, read)
+  claim if is_hint_seen { result.hints_like(self) }
+
   if not @reaches(read) { return self }
   left = if is_hint_seen and @gives_hints and @size() is some(size) {
     size - read
@@ -140,5 +154,25 @@ fn Source.mix(self, position: Size, limit: Size) -> List<Item> {
 fn Source.changed(self, position: Size, take change: Change<Item>) -> Source<Item> {
   require @variation is none
 
+  claim if @reaches(position) { result.starts_like(self, position) }
+
   Source { ..self, variation: Variation { position, change } }
+}
+
+// Whether pulls on two sources get the same items, or the same end, at their first `count`
+// positions.
+internal spec fn Source.starts_like(self, other: Source<Item>, count: Size) -> Bool {
+  every position in 0..count {
+    @has_item(position) == other.has_item(position)
+      and if @has_item(position) { identical(@item(position), other.item(position)) }
+  }
+}
+
+// Whether two sources give the same hints, however far they've been read.
+internal spec fn Source.hints_like(self, other: Source<Item>) -> Bool {
+  every read: Size { @size_hint(read) == other.size_hint(read) }
+}
+
+spec fn Source.has_item(self, position: Int) -> Bool {
+  @size() is not some(size) or position < size
 }
