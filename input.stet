@@ -24,6 +24,10 @@ pub unique type Input<Item: Owned + Copy> {
   // The sources whose size hints the adaptor has asked for.
   internal readonly hints_seen: List<Size> = [],
 }
+  claim @ledger.meters.size == @sources.size
+  claim every index, source in @sources {
+    source.size() returns _ and @ledger.meters[index].size == source.size()
+  }
 
 internal fn Input.new(sources: [Source<Item>], pull_limit: Size) -> Input<Item> {
   Input { sources, ledger: Ledger(sources.map(source => source.size()), pull_limit) }
@@ -45,6 +49,15 @@ pub fn Input.pull(edit self, source: Size = 0) -> Item? fails CutOff {
   claim @ledger.charged.last() is some(last) and last.source == source
   claim fails == @ledger.is_cut_off()
 
+  // The adaptor gets what the record says that it got.
+  claim if succeeds and @ledger.charged.last() is some(last) {
+    if last.outcome is :item(position) {
+      result is some(item) and identical(item, @sources[source].item(position))
+    } else {
+      result is none
+    }
+  }
+
   match @ledger.charge(source) {
     :item(position) => @sources[source].item(position)
     :end | :after_end => none
@@ -63,6 +76,11 @@ pub fn Input.pull(edit self, source: Size = 0) -> Item? fails CutOff {
 pub fn Input.size_hint(edit self, source: Size = 0) -> SizeHint {
   require source < @source_count()
 
+  claim result == @sources[source].size_hint(@ledger.meters[source].read)
+  claim every other: Size {
+    @hints_seen.has(other) == (other == source or (old @hints_seen).has(other))
+  }
+
   @hints_seen.push_unique(source)
   @hints()[source]
 }
@@ -74,6 +92,12 @@ pub Input<Item: Owned + Copy> is Iterator {
 }
 
 internal fn Input.hints(self) -> List<SizeHint> {
+  // Each source's hint goes by how far that source has been read.
+  claim result.size == @sources.size
+  claim every index, source in @sources {
+    result[index] == source.size_hint(@ledger.meters[index].read)
+  }
+
   List.filled_by(@sources.size, index => @sources[index].size_hint(@ledger.meters[index].read))
 }
 

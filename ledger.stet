@@ -22,13 +22,36 @@ pub type Ledger {
   pub readonly charged: List<Pull> = [],
   pub readonly spent: Size = 0,
   pub readonly refusals: Size = 0,
+  pub readonly read_before: ProofOnly<List<Size>>,
 }
   // No request gets more than its limit, and no refusal is forgotten.
   claim @spent <= @pull_limit
   claim @refusals == @charged.count(pull => pull.outcome is :refused)
 
+  // A request is only cut off once the pulls that count have used up its limit.
+  claim every pull in @charged { pull.source < @meters.size }
+  claim @spent == @charged.count(pull => pull.is_limited(@meters[pull.source].size is none))
+  claim @refusals == 0 or @spent == @pull_limit
+
+  // A source only moves on by the pulls that are charged to the current request.
+  claim @read_before.size == @meters.size
+  claim every source, meter in @meters {
+    meter.read == @read_before[source] + @charged.count(pull => pull.reads(source))
+  }
+
+// Whether a pull moved this source on.
+internal spec fn Pull.reads(self, source: Int) -> Bool {
+  @source == source and @outcome is :item(_) | :end
+}
+
+// Whether a pull counts toward the limit.
+internal spec fn Pull.is_limited(self, is_endless: Bool) -> Bool {
+  @outcome is :after_end or (is_endless and @outcome is :item(_))
+}
+
 pub fn Ledger.new(sizes: [Size?], pull_limit: Size) -> Ledger {
-  Ledger { pull_limit, meters: sizes.map(size => Meter { size }) }
+  meters = sizes.map(size => Meter { size })
+  Ledger { pull_limit, meters, read_before: proof_only(meters.map(meter => meter.read)) }
 }
 
 // A ledger that has read as far as this one, in sources of other sizes.
@@ -37,7 +60,11 @@ pub fn Ledger.fork(self, sizes: [Size?]) -> Ledger {
 
   meters =
     List.filled_by(sizes.size, index => Meter { size: sizes[index], read: @meters[index].read })
-  Ledger { pull_limit: @pull_limit, meters }
+  Ledger {
+    pull_limit: @pull_limit,
+    meters,
+    read_before: proof_only(meters.map(meter => meter.read)),
+  }
 }
 
 pub fn Ledger.is_cut_off(self) -> Bool {
@@ -98,5 +125,6 @@ pub fn Ledger.close_request(edit self) -> List<Pull> {
 
   @spent = 0
   @refusals = 0
+  @read_before = proof_only(@meters.map(meter => meter.read))
   replace(edit @charged, [])
 }
