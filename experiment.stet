@@ -1,6 +1,6 @@
 // Runs an adaptor again on varied input, to find out what its answers depend on.
 
-import ./run { Adaptor, Answer, Limits, Run, Step, record }
+import ./run { Adaptor, Answer, Limits, Run, Step, is_faithful, record }
 import ./source { Source }
 
 // A recorded run, with all that it takes to repeat it.
@@ -15,6 +15,8 @@ pub type Experiment<A: Adaptor> {
 type Change { request: Size, read: List<Size> }
 
 pub fn Experiment.new(adaptor: A, sources: [Source<A.In>], limits: Limits) -> Experiment<A> {
+  claim is_faithful(result.steps, sources, limits.pulls_per_request)
+
   Experiment { adaptor, sources, limits, steps: record(adaptor, sources, limits) }
 }
 
@@ -22,6 +24,10 @@ pub fn Experiment.new(adaptor: A, sources: [Source<A.In>], limits: Limits) -> Ex
 // A position is only counted once varying the source from there on has changed one of those
 // answers, so a need can be missed, but is never made up.
 pub fn Experiment.needs(self, source: Size) -> List<Size> {
+  // Every request before a cut-off has a need, and what was once needed stays needed.
+  claim result.size == @answered().size
+  claim every request in 1..result.size { result[request - 1] <= result[request] }
+
   answered = @answered()
   surroundings = @surroundings()
   var needs = List<Size>.filled(answered.size, 0), start = Run(@adaptor, @sources, @limits)
@@ -92,6 +98,8 @@ fn Experiment.surroundings(self) -> List<List<Source<A.In>>> {
 // The requests whose answers change with a part of a source that hasn't been read. The only way to
 // learn about that part is from a size hint, so the requests before the first look at one are safe.
 pub fn Experiment.dependent_requests(self, source: Size) -> Set<Size> {
+  claim every request in result { request < @answered().size }
+
   answered = @answered()
   var dependent = Set<Size>(), start = Run(@adaptor, @sources, @limits)
   for request, step in answered {

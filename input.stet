@@ -19,15 +19,13 @@ CutOff is Shown {
 
 // The sources that an adaptor reads. It's unique because pulls from a copy wouldn't be recorded.
 pub unique type Input<Item: Owned + Copy> {
-  sources: List<Source<Item>>,
-  ledger: Ledger,
+  internal readonly sources: List<Source<Item>>,
+  internal readonly ledger: Ledger,
   // The sources whose size hints the adaptor has asked for.
   internal readonly hints_seen: List<Size> = [],
 }
   claim @ledger.meters.size == @sources.size
-  claim every index, source in @sources {
-    source.size() returns _ and @ledger.meters[index].size == source.size()
-  }
+  claim every index, source in @sources { @ledger.meters[index].size == source.length() }
 
 internal fn Input.new(sources: [Source<Item>], pull_limit: Size) -> Input<Item> {
   Input { sources, ledger: Ledger(sources.map(source => source.size()), pull_limit) }

@@ -44,6 +44,63 @@ pub fn check<A: Adaptor>(
   lookahead: Size = 0,
   limits: Limits = Limits {},
 ) -> Report<A.Out> {
+  // Each source is only moved on by the pulls that are charged to the request.
+  claim report.pulls_add_up(result.requests, sources.size)
+
+  // A cut-off is reported exactly when a request pulled again after it had used up the limit.
+  claim every index, request in result.requests {
+    is_reported = result.has(index, :cut_off(limits.pulls_per_request))
+    run.keeps_limit(request.pulls, is_reported, sources, limits.pulls_per_request)
+  }
+
+  // Every hint is set against the items that followed it, and is reported exactly when it's false.
+  claim every index, request in result.requests {
+    run.is_count_from(result.requests.map(each => each.answer), index, request.followed)
+  }
+
+  claim every index, request in result.requests {
+    result.has(index, :false_hint(request.hint, request.followed))
+      == request.hint.is_false(request.followed)
+  }
+
+  // Every pull after an end is reported, on its own request and source.
+  claim every index, request in result.requests {
+    every at in 0..sources.size {
+      count = request.pulls.count(pull => pull.source == at and pull.outcome is :after_end)
+      count == 0 or result.has(index, :pull_after_end(at, count))
+    }
+  }
+
+  // So is every item after the adaptor's own end.
+  claim every index, request in result.requests {
+    result.has(index, :item_after_end)
+      == (request.answer is :item(_) and report.has_ended(result.requests, index))
+  }
+
+  // In a report that passes, no source is ever further ahead of its need than the lookahead.
+  claim if result.passed() {
+    every request in result.requests {
+      every demand in request.demands {
+        demand.needed is some(needed) and demand.read - needed <= lookahead
+      }
+    }
+  } by {
+    prove every index, request in result.requests {
+      not result.has(index, :cut_off(limits.pulls_per_request))
+    }
+
+    prove every request in result.requests { request.answer is not :cut_off }
+    prove every index, request in result.requests {
+      every source, demand in request.demands {
+        demand.needed is some(needed)
+          and (demand.read <= needed
+            or not result.has(index, :overread(source, demand.read - needed)))
+      }
+    }
+
+    report.never_too_far_ahead(result.requests, sources.size, lookahead, result.requests.size)
+  }
+
   experiment = Experiment(adaptor, sources, limits)
   needs = List.filled_by(sources.size, index => experiment.needs(index))
   dependent = List.filled_by(sources.size, index => experiment.dependent_requests(index))

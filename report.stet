@@ -144,6 +144,10 @@ fn Request.faults(self, is_after_end: Bool, lookahead: Size, pull_limit: Size) -
   faults
 }
 
+internal spec fn Report.has(self, request: Size, fault: Fault) -> Bool {
+  @findings.has(Finding { request, fault })
+}
+
 // Whether the adaptor had said that it was done before this request.
 internal spec fn has_ended<Out: Owned>(requests: [Request<Out>], index: Int) -> Bool {
   any earlier in 0..min(index, requests.size) { requests[earlier].answer is :done }
@@ -172,5 +176,50 @@ internal spec fn has_fault<Out: Owned>(
     :item_after_end => is_after_end and request.answer is :item(_)
     :false_hint(hint, followed) =>
       hint == request.hint and followed == request.followed and hint.is_false(followed)
+  }
+}
+
+// Whether every pull is on one of the sources, and each request's pulls are all that moved them on.
+internal spec fn pulls_add_up<Out: Owned>(requests: [Request<Out>], source_count: Int) -> Bool {
+  every request in requests { request.demands.size == source_count }
+    and every index, request in requests {
+      every pull in request.pulls { pull.source < source_count }
+        and every source, demand in request.demands {
+          before = if index == 0 { 0 } else { requests[index - 1].demands[source].read }
+          demand.read == before + request.pulls.count(pull => pull.reads(source))
+        }
+    }
+}
+
+// Only a request that reads on is judged for an overread. That's enough, since needs never shrink.
+internal proof fn never_too_far_ahead<Out: Owned>(
+  requests: [Request<Out>],
+  source_count: Int,
+  lookahead: Size,
+  count: Int,
+) {
+  require 0 <= count <= requests.size and pulls_add_up(requests, source_count)
+  require every request in requests {
+    every source, demand in request.demands {
+      demand.needed is some(needed)
+        and (demand.read - needed <= lookahead or not request.pulls.any(pull => pull.reads(source)))
+    }
+  }
+
+  require every index in 1..requests.size {
+    every source in 0..source_count {
+      (requests[index - 1].demands[source].needed else 0)
+        <= (requests[index].demands[source].needed else 0)
+    }
+  }
+
+  claim every index in 0..count {
+    every demand in requests[index].demands {
+      demand.needed is some(needed) and demand.read - needed <= lookahead
+    }
+  }
+
+  if count > 0 {
+    never_too_far_ahead(requests, source_count, lookahead, count - 1)
   }
 }

@@ -45,6 +45,8 @@ pub data Step<Out: Owned> {
 
 // An adaptor that is partway through its input.
 pub type Run<A: Adaptor> { adaptor: A, input: Input<A.In>, pub readonly requests_made: Size = 0 }
+  // No pull is left over between requests.
+  claim @input.ledger.charged.is_empty()
 
 pub fn Run.new(adaptor: A, sources: [Source<A.In>], limits: Limits) -> Run<A> {
   Run { adaptor, input: Input(sources, limits.pulls_per_request) }
@@ -56,6 +58,27 @@ pub fn Run.fork(self, sources: [Source<A.In>]) -> Run<A> {
 }
 
 pub fn Run.request(edit self) -> Step<A.Out> {
+  // The adaptor's hint is asked for first, and it's told what each source has left.
+  claim result.hint == (old @adaptor).size_hint((old @input).hints())
+
+  // The step's pulls are all that moved the sources on.
+  claim result.read.size == @input.sources.size
+  claim every pull in result.pulls { pull.source < @input.sources.size }
+  claim every source, read in result.read {
+    read == @input.ledger.meters[source].read
+      and read
+        == (old @input.ledger.meters)[source].read + result.pulls.count(pull => pull.reads(source))
+  }
+
+  claim keeps_limit(
+    result.pulls,
+    result.answer is :cut_off,
+    @input.sources,
+    @input.ledger.pull_limit,
+  )
+  claim identical(@input.sources, old @input.sources)
+  claim @input.ledger.pull_limit == old @input.ledger.pull_limit
+
   @requests_made += 1
   hint = @adaptor.size_hint(@input.hints())
   output = @adaptor.next(edit @input) catch _ { none }
@@ -85,9 +108,35 @@ pub fn record<A: Adaptor>(
   sources: [Source<A.In>],
   limits: Limits,
 ) -> List<Step<A.Out>> {
+  claim is_faithful(result, sources, limits.pulls_per_request)
+
+  // The run stops at a cut-off, and otherwise makes just the requests that the limits ask for.
+  spec planned = planned_requests(result, sources, limits)
+  claim every index in 0..result.size - 1 { result[index].answer is not :cut_off }
+  claim if result.last()?.answer is some(:cut_off) {
+    result.size <= planned
+  } else {
+    result.size == planned
+  }
+
   var run = Run(adaptor, sources, limits), steps = List<Step<A.Out>>(), has_ended = false
   var left = limits.requests else (100 + sources.sum(source => source.size() else 0))
   while left > 0 {
+    invariant is_faithful(steps, sources, limits.pulls_per_request)
+    invariant identical(run.input.sources, sources)
+      and run.input.ledger.pull_limit == limits.pulls_per_request
+    invariant every source, meter in run.input.ledger.meters {
+      meter.read == read_before(steps, steps.size, source)
+    }
+
+    invariant every index in 0..steps.size - 1 { steps[index].answer is not :cut_off }
+    invariant has_ended == steps.any(step => step.answer is :done)
+    invariant if steps.last()?.answer is some(:cut_off) {
+      left == 0 and steps.size <= planned_requests(steps, sources, limits)
+    } else {
+      steps.size + left == planned_requests(steps, sources, limits)
+    }
+
     step = run.request()
     left -= 1
     if step.answer is :cut_off {
@@ -106,7 +155,9 @@ pub fn record<A: Adaptor>(
 // For each step, how many items came from there on, before the next step that gave none.
 pub fn items_followed<Out: Owned>(steps: [Step<Out>]) -> List<Followed> {
   claim result.size == steps.size
-  claim every from in 0..steps.size { is_count_from(steps, from, result[from]) }
+  claim every from in 0..steps.size {
+    is_count_from(steps.map(step => step.answer), from, result[from])
+  }
 
   var counts = List<Followed>.filled(steps.size, :at_least(0)), stop = steps.size
   for at, step in reverse steps {
@@ -121,16 +172,69 @@ pub fn items_followed<Out: Owned>(steps: [Step<Out>]) -> List<Followed> {
   counts
 }
 
-spec fn is_count_from<Out: Owned>(steps: [Step<Out>], from: Int, followed: Followed) -> Bool {
+internal spec fn is_count_from<Out: Owned>(
+  answers: [Answer<Out>],
+  from: Int,
+  followed: Followed,
+) -> Bool {
   match followed {
-    :exactly(count) => are_items(steps, from, from + count)
-      and from + count < steps.size
-      and steps[from + count].answer is :done
-    :at_least(count) => are_items(steps, from, from + count)
-      and (from + count == steps.size or steps[from + count].answer is :cut_off)
+    :exactly(count) => are_items(answers, from, from + count)
+      and from + count < answers.size
+      and answers[from + count] is :done
+    :at_least(count) => are_items(answers, from, from + count)
+      and (from + count == answers.size or answers[from + count] is :cut_off)
   }
 }
 
-spec fn are_items<Out: Owned>(steps: [Step<Out>], from: Int, to: Int) -> Bool {
-  0 <= from <= to <= steps.size and every index in from..to { steps[index].answer is :item(_) }
+spec fn are_items<Out: Owned>(answers: [Answer<Out>], from: Int, to: Int) -> Bool {
+  0 <= from <= to <= answers.size and every index in from..to { answers[index] is :item(_) }
+}
+
+// How many requests the limits ask for, given where the adaptor first said that it was done.
+spec fn planned_requests<Out: Owned, Item: Owned + Copy>(
+  steps: [Step<Out>],
+  sources: [Source<Item>],
+  limits: Limits,
+) -> Int {
+  if steps.find_where(step => step.answer is :done) is some(end) {
+    return end + 1 + limits.requests_after_end
+  }
+
+  limits.requests else (100 + sources.sum(source => source.length() else 0))
+}
+
+// Whether each step's pulls are all that moved the sources on since the step before, and keep to
+// the limit.
+internal spec fn is_faithful<Out: Owned, Item: Owned + Copy>(
+  steps: [Step<Out>],
+  sources: [Source<Item>],
+  pull_limit: Int,
+) -> Bool {
+  every index, step in steps {
+    step.read.size == sources.size
+      and every pull in step.pulls { pull.source < sources.size }
+      and every source, read in step.read {
+        read == read_before(steps, index, source) + step.pulls.count(pull => pull.reads(source))
+      }
+      and keeps_limit(step.pulls, step.answer is :cut_off, sources, pull_limit)
+  }
+}
+
+internal spec fn read_before<Out: Owned>(steps: [Step<Out>], index: Int, source: Int) -> Int {
+  steps.get(index - 1)?.read.get(source) else 0
+}
+
+// Whether a request kept within the limit, and was cut off only for pulling again at the limit.
+internal spec fn keeps_limit<Item: Owned + Copy>(
+  pulls: [Pull],
+  is_cut_off: Bool,
+  sources: [Source<Item>],
+  limit: Int,
+) -> Bool {
+  spent = pulls.count(
+    pull => pull.is_limited(sources.get(pull.source) is some(source) and source.length() is none)
+  )
+  is_cut_off == pulls.any(pull => pull.outcome is :refused)
+    and spent <= limit
+    and if is_cut_off { spent == limit }
 }

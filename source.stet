@@ -73,6 +73,8 @@ internal fn Source.size_hint(self, read: Size) -> SizeHint {
 
 // The number of items, or none if the source is endless.
 internal fn Source.size(self) -> Size? {
+  claim result == @length()
+
   Variation { position, change } = @variation else return @original_size()
   match change {
     :end => position
@@ -159,6 +161,17 @@ fn Source.changed(self, position: Size, take change: Change<Item>) -> Source<Ite
   Source { ..self, variation: Variation { position, change } }
 }
 
+// What `size` gives, with no limit on the number.
+internal spec fn Source.length(self) -> Int? {
+  listed: Int? = if @items.value is :listed(items) { items.size } else { none }
+  varied = @variation else return listed
+  match varied.change {
+    :end => varied.position
+    :replace(_) => listed.map(size => max(size, varied.position + 1))
+    :repeat(_, count) => varied.position + count
+  }
+}
+
 // Whether pulls on two sources get the same items, or the same end, at their first `count`
 // positions.
 internal spec fn Source.starts_like(self, other: Source<Item>, count: Size) -> Bool {
@@ -174,5 +187,5 @@ internal spec fn Source.hints_like(self, other: Source<Item>) -> Bool {
 }
 
 spec fn Source.has_item(self, position: Int) -> Bool {
-  @size() is not some(size) or position < size
+  @length() is not some(size) or position < size
 }

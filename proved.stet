@@ -1,0 +1,43 @@
+// A generic function is only proved for the types that it's given. So this gives `check` an adaptor
+// that can act as any other does, and its claims don't rest on how the demo's adaptors behave.
+
+import ./laziness { Adaptor, CutOff, Input, Limits, Report, SizeHint, Source, check }
+
+// Something that an adaptor has been told, or has said.
+pub type Event = pulled(Int?) | refused | hinted(SizeHint) | answered
+
+pub type Move = pull(Size) | ask_for_hint(Size) | answer(Int?) | pull_unguarded(Size)
+
+// Its moves and its hints may be any functions of all that has happened so far.
+pub data AnyAdaptor {
+  choose: fn([Event]) -> Move,
+  promise: fn([Event], [SizeHint]) -> SizeHint,
+  events: List<Event>,
+}
+
+pub AnyAdaptor is Adaptor {
+  fn next(edit self, edit input: Input<Int>) -> Int? fails CutOff {
+    loop {
+      match @choose(@events) {
+        :pull(source) => @events.push(Event.pulled(input.pull(source)) catch _ { Event.refused })
+        :pull_unguarded(source) => @events.push(:pulled(input.pull(source)))
+        :ask_for_hint(source) => @events.push(:hinted(input.size_hint(source)))
+        :answer(output) => {
+          @events.push(:answered)
+          return output
+        }
+      }
+    }
+  }
+
+  fn size_hint(self, sources: [SizeHint]) -> SizeHint { @promise(@events, sources) }
+}
+
+pub fn check_any(
+  adaptor: AnyAdaptor,
+  sources: [Source<Int>],
+  lookahead: Size,
+  limits: Limits,
+) -> Report<Int> {
+  check(adaptor, sources, lookahead, limits)
+}
