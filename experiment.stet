@@ -1,6 +1,6 @@
 // Runs an adaptor again on varied input, to find out what its answers depend on.
 
-import ./run { Adaptor, Answer, Limits, Run, Step, is_faithful, record }
+import ./run { Adaptor, Answer, Limits, Run, Step, is_faithful, only_learns, record }
 import ./source { Source }
 
 // A recorded run, with all that it takes to repeat it.
@@ -10,12 +10,14 @@ pub type Experiment<A: Adaptor> {
   limits: Limits,
   pub readonly steps: List<Step<A.Out>>,
 }
+  claim is_faithful(@steps, @sources, @limits.pulls_per_request) and only_learns(@steps)
 
 // A request that a varied run answered differently, and how far that run had read each source.
 type Change { request: Size, read: List<Size> }
 
 pub fn Experiment.new(adaptor: A, sources: [Source<A.In>], limits: Limits) -> Experiment<A> {
-  claim is_faithful(result.steps, sources, limits.pulls_per_request)
+  claim identical(result.sources, sources)
+    and identical(result.steps, record(adaptor, sources, limits))
 
   Experiment { adaptor, sources, limits, steps: record(adaptor, sources, limits) }
 }
@@ -28,14 +30,30 @@ pub fn Experiment.needs(self, source: Size) -> List<Size> {
   claim result.size == @answered().size
   claim every request in 1..result.size { result[request - 1] <= result[request] }
 
+  // A need is never made up.
+  claim every request, need in result {
+    need == 0
+      or any Experiment<A>.first_change(_, start, varied, _) returned some(change) {
+        change.request <= request
+          and @is_before(start, source, need - 1)
+          and @only_varies(varied, source, need - 1)
+      }
+  }
+
   answered = @answered()
   surroundings = @surroundings()
   var needs = List<Size>.filled(answered.size, 0), start = Run(@adaptor, @sources, @limits)
-  var read_before = 0
+  var first_unread = 0
   for reader, step in answered {
+    invariant start.requests_made <= reader and @is_before(start, source, first_unread)
+    invariant first_unread
+      == if reader == 0 { 0 } else { @steps[reader - 1].read.get(source) else 0 }
+
     // Going backward, a position only matters if it's needed sooner than the ones after it.
     var soonest = answered.size
-    for position in reverse read_before..step.read[source] {
+    for position in reverse first_unread..step.read[source] {
+      invariant start.requests_made <= reader and @is_before(start, source, first_unread)
+
       @advance(edit start, reader)
       first = @first_to_need(start, surroundings, source, position, reader, soonest)
       if first < soonest { needs[first] = position + 1 }
@@ -43,7 +61,7 @@ pub fn Experiment.needs(self, source: Size) -> List<Size> {
       if soonest == reader { break }
     }
 
-    read_before = step.read[source]
+    first_unread = step.read[source]
   }
 
   for request in 1..needs.size { needs[request] = max(needs[request], needs[request - 1]) }
@@ -53,6 +71,11 @@ pub fn Experiment.needs(self, source: Size) -> List<Size> {
 // Takes a run as close to a request as it can go without learning anything about input that the
 // request is the first to read. Varied runs are forked from there, which saves repeating the rest.
 fn Experiment.advance(self, edit run: Run<A>, request: Size) {
+  claim old run.requests_made <= run.requests_made <= max(request, old run.requests_made)
+  claim every index in old run.requests_made..run.requests_made {
+    index < @steps.size and @steps[index].hints_seen.is_empty()
+  }
+
   while run.requests_made < request and @steps[run.requests_made].hints_seen.is_empty() {
     _ = run.request()
   }
@@ -68,10 +91,20 @@ fn Experiment.first_to_need(
   from: Size,
   to: Size,
 ) -> Size {
+  proved require every others in surroundings { @are_lookalikes(others) }
+  proved require @is_before(start, source, position)
+
+  claim result >= to
+    or any Experiment<A>.first_change(_, forked, varied, _) returned some(change) {
+      change.request <= result
+        and @is_before(forked, source, position)
+        and @only_varies(varied, source, position)
+    }
+
   var first = to
   for varied in @sources[source].variations(position, @limits.varied_items) {
     for others in surroundings {
-      if @first_change(start.fork(with_source(others, source, varied)), first) is some(change) {
+      if @first_change(start, with_source(others, source, varied), first) is some(change) {
         if change.request <= from { return from }
         first = change.request
       }
@@ -86,6 +119,8 @@ fn Experiment.first_to_need(
 // had no need to look for the end of the first, though it couldn't have known that the other had
 // ended too. If it could tell them apart, a changed answer might be their doing and prove nothing.
 fn Experiment.surroundings(self) -> List<List<Source<A.In>>> {
+  claim every others in result { @are_lookalikes(others) }
+
   if @sources.size == 1 or @steps.is_empty() { return [@sources] }
   last = @steps[@steps.size - 1]
   lookalikes = List.filled_by(@sources.size, index => {
@@ -98,11 +133,20 @@ fn Experiment.surroundings(self) -> List<List<Source<A.In>>> {
 // The requests whose answers change with a part of a source that hasn't been read. The only way to
 // learn about that part is from a size hint, so the requests before the first look at one are safe.
 pub fn Experiment.dependent_requests(self, source: Size) -> Set<Size> {
-  claim every request in result { request < @answered().size }
+  // A dependence is only reported if a second run shows it, without reading what was changed.
+  claim every request in result {
+    request < @answered().size
+      and any Experiment<A>.first_change(_, start, varied, _) returned some(change) {
+        change.request == request and @is_unread_change(start, varied, source, change)
+      }
+  }
 
   answered = @answered()
   var dependent = Set<Size>(), start = Run(@adaptor, @sources, @limits)
   for request, step in answered {
+    invariant start.requests_made <= request
+    invariant every index in 0..start.requests_made { @steps[index].hints_seen.is_empty() }
+
     if step.hints_seen.is_empty() { continue }
 
     // One run covers all the requests that leave the source at the same position.
@@ -113,11 +157,17 @@ pub fn Experiment.dependent_requests(self, source: Size) -> Set<Size> {
     @advance(edit start, request)
     for varied in @sources[source].variations(unread, @limits.varied_items) {
       change =
-        @first_change(start.fork(with_source(@sources, source, varied)), request + 1) else continue
+        @first_change(start, with_source(@sources, source, varied), request + 1) else continue
 
       // If the second run went on to read the varied part, it had a fair reason to differ. So it's
       // fine to skip the last pull on a source whose hint says that it's empty.
-      if change.read[source] <= unread { dependent.add(change.request) }
+      if change.read[source] <= unread {
+        prove @is_before(start, source, unread)
+        prove @only_varies(with_source(@sources, source, varied), source, unread)
+        prove @steps[change.request].read[source] <= unread
+        prove @is_unread_change(start, with_source(@sources, source, varied), source, change)
+        dependent.add(change.request)
+      }
     }
   }
 
@@ -126,7 +176,18 @@ pub fn Experiment.dependent_requests(self, source: Size) -> Set<Size> {
 
 // Carries a varied run on until it has made `count` requests, and finds the first that's answered
 // differently. Being cut off isn't an answer, so it shows nothing.
-fn Experiment.first_change(self, take run: Run<A>, count: Size) -> Change? {
+fn Experiment.first_change(self, start: Run<A>, sources: [Source<A.In>], count: Size) -> Change? {
+  claim before Run<A>.request(run) { identical(run.input.sources, sources) }
+  claim if result is some(change) {
+    start.requests_made <= change.request < count
+      and Run<A>.request.calls.size == change.request - start.requests_made + 1
+      and last Run<A>.request returned step
+      and step.answer is not :cut_off
+      and step.answer != @steps[change.request].answer
+      and step.read == change.read
+  }
+
+  var run = start.fork(sources)
   for request in run.requests_made..count {
     step = run.request()
     if step.answer is :cut_off { return none }
@@ -134,6 +195,57 @@ fn Experiment.first_change(self, take run: Run<A>, count: Size) -> Change? {
   }
 
   none
+}
+
+spec fn Experiment.are_lookalikes(self, sources: [Source<A.In>]) -> Bool {
+  sources.size == @sources.size and every index, source in sources { @is_lookalike(source, index) }
+}
+
+// Whether a source agrees with all that the adaptor learned about the one at this index.
+spec fn Experiment.is_lookalike(self, source: Source<A.In>, index: Int) -> Bool {
+  real = @sources.get(index) else return false
+  every step in @steps {
+    source.starts_like(real, step.read.get(index) else 0)
+      and (source.hints_like(real) or not step.hints_seen.any(seen => seen == index))
+  }
+}
+
+// Whether a run has yet to learn anything about a source from a position on.
+spec fn Experiment.is_before(self, run: Run<A>, source: Int, position: Int) -> Bool {
+  run.requests_made <= @steps.size and every index in 0..run.requests_made {
+    @steps[index].hints_seen.is_empty() and (@steps[index].read.get(source) else 0) <= position
+  }
+}
+
+// Whether all that the adaptor could notice about these sources is a change to one of them, from a
+// position on.
+spec fn Experiment.only_varies(self, sources: [Source<A.In>], varied: Int, position: Int) -> Bool {
+  sources.size == @sources.size and every index, source in sources {
+    if index == varied {
+      Size.of(position) is some(count) and source.starts_like(@sources[index], count)
+    } else {
+      @is_lookalike(source, index)
+    }
+  }
+}
+
+// Whether a varied run only differs in input that neither it nor the recorded run had read by the
+// time that their answers differed.
+spec fn Experiment.is_unread_change(
+  self,
+  start: Run<A>,
+  sources: [Source<A.In>],
+  source: Int,
+  change: Change,
+) -> Bool {
+  recorded = @steps.get(change.request)?.read.get(source) else return false
+  read = change.read.get(source) else return false
+  any position: Size {
+    recorded <= position
+      and read <= position
+      and @is_before(start, source, position)
+      and @only_varies(sources, source, position)
+  }
 }
 
 // The steps, apart from a last one that was cut off.

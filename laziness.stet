@@ -44,6 +44,20 @@ pub fn check<A: Adaptor>(
   lookahead: Size = 0,
   limits: Limits = Limits {},
 ) -> Report<A.Out> {
+  // The report is of the recorded run, and of what varying each source showed.
+  spec tried = Experiment(adaptor, sources, limits)
+  claim result.requests.size == tried.steps.size
+  claim every index, request in result.requests {
+    step = tried.steps[index]
+    request.hint == step.hint
+      and identical(request.answer, step.answer)
+      and request.pulls == step.pulls
+      and every at, demand in request.demands {
+        demand.needed == tried.needs(at).get(index)
+          and result.has(index, :depends_on_unread(at)) == tried.dependent_requests(at).has(index)
+      }
+  }
+
   // Each source is only moved on by the pulls that are charged to the request.
   claim report.pulls_add_up(result.requests, sources.size)
 

@@ -44,7 +44,11 @@ pub data Step<Out: Owned> {
 }
 
 // An adaptor that is partway through its input.
-pub type Run<A: Adaptor> { adaptor: A, input: Input<A.In>, pub readonly requests_made: Size = 0 }
+pub type Run<A: Adaptor> {
+  adaptor: A,
+  internal readonly input: Input<A.In>,
+  pub readonly requests_made: Size = 0,
+}
   // No pull is left over between requests.
   claim @input.ledger.charged.is_empty()
 
@@ -54,6 +58,10 @@ pub fn Run.new(adaptor: A, sources: [Source<A.In>], limits: Limits) -> Run<A> {
 
 // A run that carries on from here in other sources, which agree with these on what's been read.
 pub fn Run.fork(self, sources: [Source<A.In>]) -> Run<A> {
+  claim identical(result.adaptor, @adaptor) and result.requests_made == @requests_made
+  claim identical(result.input.sources, sources)
+  claim result.input.positions_read() == @input.positions_read()
+
   Run { adaptor: @adaptor, input: @input.fork(sources), requests_made: @requests_made }
 }
 
@@ -76,6 +84,12 @@ pub fn Run.request(edit self) -> Step<A.Out> {
     @input.sources,
     @input.ledger.pull_limit,
   )
+
+  // No look at a hint is forgotten.
+  claim result.hints_seen == @input.hints_seen
+  claim every source in old @input.hints_seen { result.hints_seen.has(source) }
+
+  claim @requests_made == old @requests_made + 1
   claim identical(@input.sources, old @input.sources)
   claim @input.ledger.pull_limit == old @input.ledger.pull_limit
 
@@ -109,6 +123,7 @@ pub fn record<A: Adaptor>(
   limits: Limits,
 ) -> List<Step<A.Out>> {
   claim is_faithful(result, sources, limits.pulls_per_request)
+  claim only_learns(result)
 
   // The run stops at a cut-off, and otherwise makes just the requests that the limits ask for.
   spec planned = planned_requests(result, sources, limits)
@@ -130,6 +145,12 @@ pub fn record<A: Adaptor>(
     }
 
     invariant every index in 0..steps.size - 1 { steps[index].answer is not :cut_off }
+    invariant only_learns(steps)
+    invariant every step in steps {
+      every source in step.hints_seen { run.input.hints_seen.has(source) }
+        and every source, read in step.read { read <= run.input.ledger.meters[source].read }
+    }
+
     invariant has_ended == steps.any(step => step.answer is :done)
     invariant if steps.last()?.answer is some(:cut_off) {
       left == 0 and steps.size <= planned_requests(steps, sources, limits)
@@ -217,6 +238,16 @@ internal spec fn is_faithful<Out: Owned, Item: Owned + Copy>(
         read == read_before(steps, index, source) + step.pulls.count(pull => pull.reads(source))
       }
       and keeps_limit(step.pulls, step.answer is :cut_off, sources, pull_limit)
+  }
+}
+
+// Whether each step has read as far as the earlier ones, and has seen the hints that they had.
+internal spec fn only_learns<Out: Owned>(steps: [Step<Out>]) -> Bool {
+  every index, later in steps {
+    every earlier in 0..index {
+      every source, read in steps[earlier].read { read <= (later.read.get(source) else 0) }
+        and every source in steps[earlier].hints_seen { later.hints_seen.has(source) }
+    }
   }
 }
 

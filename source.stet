@@ -26,6 +26,13 @@ pub type Source<Item: Owned + Copy> {
   // An endless source has no size to give, so making it finite doesn't change its hints.
   claim @items.value is :listed(_) or not @gives_hints
 
+  // A variation leaves no position without an item.
+  claim not @alternatives.value.is_empty()
+  claim if @variation is some(varied) {
+    (@items.value is not :listed(items) or varied.position <= items.size)
+      and (varied.change is not :repeat(pattern, _) or not pattern.is_empty())
+  }
+
 // A source that gives these items, and then ends. Its size hints are exact.
 //
 // The alternatives are values that the source could have given. They're put in place of its items
@@ -154,9 +161,10 @@ fn Source.mix(self, position: Size, limit: Size) -> List<Item> {
 }
 
 fn Source.changed(self, position: Size, take change: Change<Item>) -> Source<Item> {
-  require @variation is none
+  require @variation is none and @reaches(position)
+  proved require change is not :repeat(pattern, _) or not pattern.is_empty()
 
-  claim if @reaches(position) { result.starts_like(self, position) }
+  claim result.starts_like(self, position)
 
   Source { ..self, variation: Variation { position, change } }
 }
