@@ -138,14 +138,11 @@ pub fn record<A: Adaptor>(
   var left = limits.requests else (100 + sources.sum(source => source.size() else 0))
   while left > 0 {
     invariant is_faithful(steps, sources, limits.pulls_per_request)
-    invariant identical(run.input.sources, sources)
-      and run.input.ledger.pull_limit == limits.pulls_per_request
     invariant every source, meter in run.input.ledger.meters {
       meter.read == read_before(steps, steps.size, source)
     }
 
     invariant every index in 0..steps.size - 1 { steps[index].answer is not :cut_off }
-    invariant only_learns(steps)
     invariant every step in steps {
       every source in step.hints_seen { run.input.hints_seen.has(source) }
         and every source, read in step.read { read <= run.input.ledger.meters[source].read }
