@@ -104,4 +104,8 @@ internal fn Input.positions_read(self) -> List<Size> { @ledger.meters.map(meter 
 
 internal fn Input.is_cut_off(self) -> Bool { @ledger.is_cut_off() }
 
-internal fn Input.close_request(edit self) -> List<Pull> { @ledger.close_request() }
+internal fn Input.close_request(edit self) -> List<Pull> {
+  claim result == old @ledger.charged
+
+  @ledger.close_request()
+}

@@ -58,6 +58,18 @@ pub fn check<A: Adaptor>(
       }
   }
 
+  // Nothing is reported that didn't happen.
+  claim every finding in result.findings {
+    result.requests.get(finding.request) is some(request)
+      and report.has_fault(
+        request,
+        report.has_ended(result.requests, finding.request),
+        lookahead,
+        limits.pulls_per_request,
+        finding.fault,
+      )
+  }
+
   // Each source is only moved on by the pulls that are charged to the request.
   claim report.pulls_add_up(result.requests, sources.size)
 

@@ -22,6 +22,7 @@ pub type Ledger {
   pub readonly charged: List<Pull> = [],
   pub readonly spent: Size = 0,
   pub readonly refusals: Size = 0,
+  // How far each source had been read when the request began.
   pub readonly read_before: ProofOnly<List<Size>>,
 }
   // No request gets more than its limit, and no refusal is forgotten.

@@ -6,7 +6,7 @@ import ./laziness { Adaptor, CutOff, Input, Limits, Report, SizeHint, Source, ch
 // Something that an adaptor has been told, or has said.
 pub type Event = pulled(Int?) | refused | hinted(SizeHint) | answered
 
-pub type Move = pull(Size) | ask_for_hint(Size) | answer(Int?) | pull_unguarded(Size)
+pub type Move = pull(Size) | pull_and_catch(Size) | ask_for_hint(Size) | answer(Int?)
 
 // Its moves and its hints may be any functions of all that has happened so far.
 pub data AnyAdaptor {
@@ -19,8 +19,9 @@ pub AnyAdaptor is Adaptor {
   fn next(edit self, edit input: Input<Int>) -> Int? fails CutOff {
     loop {
       match @choose(@events) {
-        :pull(source) => @events.push(Event.pulled(input.pull(source)) catch _ { Event.refused })
-        :pull_unguarded(source) => @events.push(:pulled(input.pull(source)))
+        :pull(source) => @events.push(:pulled(input.pull(source)))
+        :pull_and_catch(source) =>
+          @events.push(Event.pulled(input.pull(source)) catch _ { Event.refused })
         :ask_for_hint(source) => @events.push(:hinted(input.size_hint(source)))
         :answer(output) => {
           @events.push(:answered)

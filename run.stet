@@ -69,7 +69,9 @@ pub fn Run.request(edit self) -> Step<A.Out> {
   // The adaptor's hint is asked for first, and it's told what each source has left.
   claim result.hint == (old @adaptor).size_hint((old @input).hints())
 
-  // The step's pulls are all that moved the sources on.
+  // The step has every pull that was charged, and those are all that moved the sources on.
+  claim Input<A.In>.close_request.calls.size == 1
+  claim last Input<A.In>.close_request returned pulls and result.pulls == pulls
   claim result.read.size == @input.sources.size
   claim every pull in result.pulls { pull.source < @input.sources.size }
   claim every source, read in result.read {
@@ -122,6 +124,9 @@ pub fn record<A: Adaptor>(
   sources: [Source<A.In>],
   limits: Limits,
 ) -> List<Step<A.Out>> {
+  // The steps are the requests that were made, in order.
+  claim identical(result.map(step => some(step)), Run<A>.request.calls.map(call => call.result))
+
   claim is_faithful(result, sources, limits.pulls_per_request)
   claim only_learns(result)
 
