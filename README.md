@@ -50,6 +50,8 @@ In a test, write `expect report.findings == []`, which shows them if there are a
 
 The package varies a source by ending it early, by replacing an item and by adding items. It can't make up values, so **give each source one alternative of every kind that your adaptor tells apart**: one that a filter keeps and one that it drops, or a very small one for a sort. With too few, a pull that was needed can be reported as an overread. The adaptor has to accept the alternatives at any position.
 
+With several sources, one is varied at a time. The others may go on differently past what was read of them, but one whose hint the adaptor asked for keeps its size. So reading on is an overread once another source's hint has settled the answer.
+
 | Finding | What the request did |
 |-|-|
 | `:overread` | It read further past the need than the lookahead allows. |
@@ -78,9 +80,23 @@ A lazy adaptor takes under a second on 100,000 items. For one that overreads its
 A pull is the only place where an adaptor can be stopped, so one that loops without pulling hangs the check. One that catches `CutOff` is still reported, but if it does so 10,000 times in a request, the check panics. A panic in the adaptor ends the check too.
 
 ## What's proved
-- Each pull adds exactly one record to the current request, and closing the request hands over exactly those records. No position in a source is skipped or served twice.
-- A pull is refused exactly when its request has used up the limit and the pull would count toward it, or an earlier pull in that request was refused.
-- The number of items that followed each hint is counted correctly, and a hint is called false exactly when no count that fits what was seen would meet it.
-- Given the recorded requests, each has a finding of a cut-off, a false hint or an item after the end exactly when it has that fault, and no report passes with a pull after the end.
+These are proved of `check`, for any number of sources, finite or endless.
+- **Pulls.** Each pull adds exactly one record to the current request, and the adaptor gets the item that the record names. No position is skipped or served twice, and a source only moves on by the pulls that are charged to a request.
+- **The limit.** No request gets more pulls than its limit on endless or ended sources. A cut-off is reported exactly when a request tried for one more. The run stops there, and otherwise makes just the requests that the limits ask for.
+- **Hints.** The adaptor's `size_hint` is told each source's own hint, which is exact or promises nothing. The items that followed its answer are counted correctly, and it's reported as false exactly when no count that fits what was seen would meet it.
+- **Lookahead.** In a report that passes, no source is ever read further past its need than the lookahead. A need is never made up: behind each is a varied run that changed one of the answers so far. In that run the source differs only from the needed position on, and the other sources agree with all that the adaptor read of them, and with any hints that it asked for.
+- **Endings.** Every pull after a source's end is reported, with its request, its source and how many there were, apart from one that goes over the limit, which is reported as the cut-off. Every item after the adaptor's own end is reported too.
+- **Dependence.** It's only reported if a varied run gave another answer, though neither run had read the part that was changed.
+- **Findings.** They're exactly the faults that `report.requests` shows, with the right numbers.
 
-The code that runs the adaptor and joins those parts is only tested, as are the search for what was needed, overreads, dependence on unread input and the chart. For one source, the reports on 3,000 made-up adaptors are compared with a plain model that tries every short continuation of the input. Several sources are only tested by examples. A report is about the sources that you gave, and says nothing about others.
+The proofs are about checks that return, with `Int` items and outputs. They're made for the adaptor in proved.stet, whose pulls, answers and hints are any functions of what it has seen. A report is about the sources that you gave, and says nothing about others.
+
+## What's only tested
+- That the search finds a need or a dependence that's there. A missed need is reported as an overread, and a missed dependence isn't reported.
+- That a varied run, which carries on from a copy of the adaptor partway through, goes as it would have from the top.
+- That a `Source` holds the items that you gave it, that each recorded answer is what `next` returned, and that varied runs have the same limits.
+- Other types of item, outputs with a NaN, the chart and the speed.
+
+The reports on 12,000 made-up adaptors are compared with a plain model, which starts every run from the top and tries every short continuation of the input. They have one to three sources, which may be endless or give no hints.
+
+A pull on a source that doesn't exist, or a source with no alternatives, is checked at run time and causes a panic.
