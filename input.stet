@@ -106,6 +106,22 @@ internal fn Input.is_cut_off(self) -> Bool { @ledger.is_cut_off() }
 
 internal fn Input.close_request(edit self) -> List<Pull> {
   claim result == old @ledger.charged
+  claim keeps_limit(result, old @ledger.refusals > 0, @sources, @ledger.pull_limit)
 
   @ledger.close_request()
+}
+
+// Whether a request kept within the limit, and was cut off only for pulling again at the limit.
+internal spec fn keeps_limit<Item: Owned + Copy>(
+  pulls: [Pull],
+  is_cut_off: Bool,
+  sources: [Source<Item>],
+  limit: Int,
+) -> Bool {
+  spent = pulls.count(
+    pull => pull.is_limited(sources.get(pull.source) is some(source) and source.length() is none)
+  )
+  is_cut_off == pulls.any(pull => pull.outcome is :refused)
+    and spent <= limit
+    and if is_cut_off { spent == limit }
 }

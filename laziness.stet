@@ -76,7 +76,7 @@ pub fn check<A: Adaptor>(
   // A cut-off is reported exactly when a request pulled again after it had used up the limit.
   claim every index, request in result.requests {
     is_reported = result.has(index, :cut_off(limits.pulls_per_request))
-    run.keeps_limit(request.pulls, is_reported, sources, limits.pulls_per_request)
+    input.keeps_limit(request.pulls, is_reported, sources, limits.pulls_per_request)
   }
 
   // Every hint is set against the items that followed it, and is reported exactly when it's false.

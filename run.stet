@@ -1,7 +1,7 @@
 // Asks an adaptor for one output at a time, and records what each request pulled.
 
 import ./hints { Followed, SizeHint }
-import ./input { CutOff, Input }
+import ./input { CutOff, Input, keeps_limit }
 import ./ledger { Pull }
 import ./source { Source }
 
@@ -255,19 +255,4 @@ internal spec fn only_learns<Out: Owned>(steps: [Step<Out>]) -> Bool {
 
 internal spec fn read_before<Out: Owned>(steps: [Step<Out>], index: Int, source: Int) -> Int {
   steps.get(index - 1)?.read.get(source) else 0
-}
-
-// Whether a request kept within the limit, and was cut off only for pulling again at the limit.
-internal spec fn keeps_limit<Item: Owned + Copy>(
-  pulls: [Pull],
-  is_cut_off: Bool,
-  sources: [Source<Item>],
-  limit: Int,
-) -> Bool {
-  spent = pulls.count(
-    pull => pull.is_limited(sources.get(pull.source) is some(source) and source.length() is none)
-  )
-  is_cut_off == pulls.any(pull => pull.outcome is :refused)
-    and spent <= limit
-    and if is_cut_off { spent == limit }
 }
