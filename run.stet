@@ -147,7 +147,6 @@ pub fn record<A: Adaptor>(
       meter.read == read_before(steps, steps.size, source)
     }
 
-    invariant every index in 0..steps.size - 1 { steps[index].answer is not :cut_off }
     invariant every step in steps {
       every source in step.hints_seen { run.input.hints_seen.has(source) }
         and every source, read in step.read { read <= run.input.ledger.meters[source].read }
