@@ -70,3 +70,36 @@ test "a hint that was seen in an earlier request counts" {
   expect report.findings.map(finding => finding.request) == [0, 1, 2]
   expect report.findings.all(finding => finding.fault == :depends_on_unread(0))
 }
+
+// Gives the first of the pairs that are counted from the end, which is short if there's an odd one.
+data FirstPair { is_done: Bool = false }
+
+FirstPair is Adaptor {
+  fn next(edit self, edit input: Input<Int>) -> List<Int>? fails CutOff {
+    if replace(edit @is_done, true) { return none }
+    var pair = List<Int>()
+    for _ in 0..2 - input.size_hint().at_least % 2 { pair.push(try input.pull()) }
+    pair
+  }
+}
+
+test "an answer that goes by whether the source's size is even depends on unread input" {
+  expect check(FirstPair {}, [numbers([5, 6, 7, 8])]).findings
+    == [Finding { request: 0, fault: :depends_on_unread(0) }]
+}
+
+// Says whether its source is long, without reading any of it.
+data IsLong { is_done: Bool = false }
+
+IsLong is Adaptor {
+  fn next(edit self, edit input: Input<Int>) -> Bool? fails CutOff {
+    if replace(edit @is_done, true) { none } else { input.size_hint().at_least >= 250 }
+  }
+}
+
+test "a source is made longer than it was, however little of it was read" {
+  source = numbers(List.filled(150, 5))
+  expect check(IsLong {}, [source]).findings
+    == [Finding { request: 0, fault: :depends_on_unread(0) }]
+  expect check(IsLong {}, [source], limits: Limits { varied_items: 99 }).passed()
+}
