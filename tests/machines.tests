@@ -8,8 +8,8 @@ pub const longest_input = 4
 // Each `on_` or `then` is the state to go to.
 pub type Action =
   | pull(source: Size, on_zero: Size, on_one: Size, on_end: Size)
-  // Asks for a source's hint, and acts on whether it says that nothing is left.
-  | peek(source: Size, on_empty: Size, on_more: Size)
+  // Asks for a source's hint, and acts on whether it says that just this many items are left.
+  | peek(source: Size, left: Size, on_equal: Size, on_other: Size)
   | give(item: Int, then: Size)
   | give_last_pulled(then: Size)
   | give_hint(source: Size, then: Size)
@@ -28,7 +28,7 @@ pub Machine is Adaptor {
     loop {
       match copy @actions[@state] {
         :pull(source, _, _, _) => @receive(input.pull(source))
-        :peek(source, _, _) => @receive_hint(input.size_hint(source))
+        :peek(source, _, _, _) => @receive_hint(input.size_hint(source))
         :give_hint(source, _) => return @respond(input.size_hint(source))
         else => return @respond(SizeHint {})
       }
@@ -45,8 +45,8 @@ pub fn Machine.receive(edit self, item: Int?) {
 }
 
 pub fn Machine.receive_hint(edit self, hint: SizeHint) {
-  :peek(_, on_empty, on_more) = copy @actions[@state] else panic("it isn't peeking")
-  @state = if hint.at_most == 0 { on_empty } else { on_more }
+  :peek(_, left, on_equal, on_other) = copy @actions[@state] else panic("it isn't peeking")
+  @state = if hint.at_most == left { on_equal } else { on_other }
 }
 
 pub fn Machine.respond(edit self, hint: SizeHint) -> Int? {
@@ -55,7 +55,7 @@ pub fn Machine.respond(edit self, hint: SizeHint) -> Int? {
     :give_last_pulled(then) => (@last_pulled, then)
     :give_hint(_, then) => (hint.at_least, then)
     :finish(then) => (none, then)
-    :pull(_, _, _, _) | :peek(_, _, _) => panic("it's still reading")
+    :pull(_, _, _, _) | :peek(_, _, _, _) => panic("it's still reading")
   }
 
   @state = then
@@ -73,8 +73,10 @@ pub fn random_machine(edit rng: random.Rng, sources: Size) -> Machine {
       6 | 7 => :give(rng.below(2), rng.below(size))
       8 | 9 => :give_last_pulled(rng.below(size))
       10 => :give_hint(source, rng.below(size))
-      11 | 12 if later > 0 =>
-        :peek(source, state + 1 + rng.below(later), state + 1 + rng.below(later))
+      11 | 12 if later > 0 => {
+        left = if rng.below(2) == 0 { 0 } else { rng.below(2 * longest_input + 1) }
+        :peek(source, left, state + 1 + rng.below(later), state + 1 + rng.below(later))
+      }
       else => :finish(rng.below(size))
     }
   })

@@ -52,12 +52,12 @@ fn take_turn(edit machine: Machine, tapes: [Tape], read: [Int]) -> Turn {
     }
 
     var hint = SizeHint {}
-    if action is :peek(source, _, _) | :give_hint(source, _) {
+    if action is :peek(source, _, _, _) | :give_hint(source, _) {
       hint = tapes[source].hint(turn.read[source])
       turn.seen.push(:hint(hint))
     }
 
-    if action is not :peek(_, _, _) {
+    if action is not :peek(_, _, _, _) {
       turn.answer = if machine.respond(hint) is some(item) { :item(item) } else { :done }
       return turn
     }
@@ -138,17 +138,25 @@ fn changes_answer(machine: Machine, turns: [Turn], tapes: [Tape], source: Int, b
   by.any(tape => first_difference(machine, turns, with_tape(tapes, source, tape)) is not none)
 }
 
-// Whether a variation changes the last of these turns, and none before it, without being read.
-fn changes_unread(machine: Machine, turns: [Turn], tapes: [Tape], source: Int, by: [Tape]) -> Bool {
-  by.any(tape => {
-    first_difference(machine, turns, with_tape(tapes, source, tape)) is some((request, turn))
-      and request == turns.size - 1
-      and turn.read[source] <= turns[request].read[source]
-  })
+// Whether a change to a part of a source that neither run reads changes the last of these turns,
+// and none before it.
+fn depends_on_unread(machine: Machine, turns: [Turn], tapes: [Tape], source: Int) -> Bool {
+  (tape, read) = (tapes[source], turns[turns.size - 1].read[source])
+  for position in read..=if tape.is_endless { read } else { tape.items.size } {
+    for varied in tape.all_variations(position) {
+      if first_difference(machine, turns, with_tape(tapes, source, varied)) is some((request, turn))
+          and request == turns.size - 1
+          and turn.read[source] <= position {
+        return true
+      }
+    }
+  }
+
+  false
 }
 
-// The package only tries some variations. So all that it finds has to be real, and it has to find
-// all that the promised ones show.
+// The package has to find every dependence. It only tries some variations for a need, so each that
+// it finds has to be real, and it has to find all that the promised ones show.
 fn expect_true_demand(
   machine: Machine,
   tapes: [Tape],
@@ -171,11 +179,7 @@ fn expect_true_demand(
     }
   }
 
-  if demand.depends_on_unread {
-    expect changes_unread(machine, turns, tapes, source, tape.all_variations(read))
-  } else if tape.reaches(read) {
-    expect not changes_unread(machine, turns, tapes, source, tape.promised_variations(read))
-  }
+  expect demand.depends_on_unread == depends_on_unread(machine, turns, tapes, source)
 }
 
 fn expected_faults(run: [Turn], request: Int, demands: [Demand], lookahead: Size) -> List<Fault> {
