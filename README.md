@@ -50,6 +50,8 @@ In a test, write `expect report.findings == []`, which shows them if there are a
 
 The package varies a source by ending it early, by replacing an item and by adding items. It can't make up values, so **give each source one alternative of every kind that your adaptor tells apart**: one that a filter keeps and one that it drops, or a very small one for a sort. With too few, a pull that was needed can be reported as an overread. The adaptor has to accept the alternatives at any position.
 
+If the adaptor asks for a source's hint, the source is also tried at every other size, from empty to `varied_items` more than it has.
+
 With several sources, one is varied at a time. The others may go on differently past what was read of them, but one whose hint the adaptor asked for keeps its size. So reading on is an overread once another source's hint has settled the answer.
 
 | Finding | What the request did |

@@ -130,8 +130,9 @@ fn Experiment.surroundings(self) -> List<List<Source<A.In>>> {
   [@sources, lookalikes]
 }
 
-// The requests whose answers change with a part of a source that hasn't been read. The only way to
-// learn about that part is from a size hint, so the requests before the first look at one are safe.
+// The requests whose answers change with a part of a source that hasn't been read. All that an
+// adaptor can learn about that part is its size, from a hint. So each other size is tried, up to
+// the most that the limits allow.
 pub fn Experiment.dependent_requests(self, source: Size) -> Set<Size> {
   // A dependence is only reported if a second run shows it, without reading what was changed.
   claim every request in result {
@@ -143,31 +144,40 @@ pub fn Experiment.dependent_requests(self, source: Size) -> Set<Size> {
 
   answered = @answered()
   var dependent = Set<Size>(), start = Run(@adaptor, @sources, @limits)
-  for request, step in answered {
-    invariant start.requests_made <= request
+  real_size = @sources[source].size_hint(0).at_most else return dependent
+  if not answered.any(step => step.hints_seen.has(source)) { return dependent }
+
+  // The first `count` requests read only what the real source shares with the resized one.
+  var count = 0
+  for size in 0..=real_size + max(@limits.varied_items, 1) {
+    invariant start.requests_made <= count <= answered.size
     invariant every index in 0..start.requests_made { @steps[index].hints_seen.is_empty() }
+    invariant every index in 0..count {
+      (@steps[index].read.get(source) else 0) <= min(size, real_size)
+    }
 
-    if step.hints_seen.is_empty() { continue }
+    shared = min(size, real_size)
+    while count < answered.size and answered[count].read[source] <= shared {
+      invariant start.requests_made <= count
+      invariant every index in 0..count { (@steps[index].read.get(source) else 0) <= shared }
 
-    // One run covers all the requests that leave the source at the same position.
-    unread = step.read[source]
-    if answered.get(request + 1)?.read[source] == unread { continue }
-    if not @sources[source].reaches(unread) { continue }
+      count += 1
+    }
 
-    @advance(edit start, request)
-    for varied in @sources[source].variations(unread, @limits.varied_items) {
-      change =
-        @first_change(start, with_source(@sources, source, varied), request + 1) else continue
+    if count == 0 or not answered[count - 1].hints_seen.has(source) { continue }
 
-      // If the second run went on to read the varied part, it had a fair reason to differ. So it's
-      // fine to skip the last pull on a source whose hint says that it's empty.
-      if change.read[source] <= unread {
-        prove @is_before(start, source, unread)
-        prove @only_varies(with_source(@sources, source, varied), source, unread)
-        prove @steps[change.request].read[source] <= unread
-        prove @is_unread_change(start, with_source(@sources, source, varied), source, change)
-        dependent.add(change.request)
-      }
+    @advance(edit start, count - 1)
+    varied = with_source(@sources, source, @sources[source].resized(size))
+    change = @first_change(start, varied, count) else continue
+
+    // If the second run went on to read the varied part, it had a fair reason to differ. So it's
+    // fine to skip the last pull on a source whose hint says that it's empty.
+    if change.read[source] <= shared {
+      prove @is_before(start, source, shared)
+      prove @only_varies(varied, source, shared)
+      prove @steps[change.request].read[source] <= shared
+      prove @is_unread_change(start, varied, source, change)
+      dependent.add(change.request)
     }
   }
 

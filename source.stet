@@ -134,6 +134,14 @@ internal fn Source.variations(self, position: Size, tail_size: Size) -> List<Sou
   varied
 }
 
+// A finite source, cut short or padded with alternatives.
+internal fn Source.resized(self, size: Size) -> Source<Item> {
+  claim if @size() is some(real_size) { result.starts_like(self, min(size, real_size)) }
+
+  shared = min(size, @size() else panic("the source is endless"))
+  @changed(shared, :repeat(@alternatives.value, size - shared))
+}
+
 // A source that agrees with all that an adaptor has learned about this one, and goes on with other
 // items. A hint gives away the size, so that only changes if no hint was seen.
 internal fn Source.lookalike(

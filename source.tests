@@ -20,6 +20,12 @@ test "no variation changes what comes before it" (items: List<u8>, pick: u8, tai
   }
 }
 
+test "a source is resized at its far end" {
+  source = Source.finite([1, 2], [8, 9])
+  expect [0, 1, 2, 5].map(size => source.resized(size).all_items())
+    == [[], [1], [1, 2], [1, 2, 8, 9, 8]]
+}
+
 test "a lookalike keeps what was read, and the size if a hint gave that away" {
   source = Source.finite([1, 2, 3], [9])
   expect source.lookalike(1, false, 4).all_items() == [1, 9, 1, 9, 1]

@@ -33,7 +33,11 @@ DropLast is Adaptor {
 
 test "a dependence is found even if the varied run pulls less" {
   report = check(DropLast {}, [numbers([]), numbers([5, 6])], limits: no_more_requests)
-  expect report.findings == [Finding { request: 0, fault: :depends_on_unread(1) }]
+  expect report.findings == [
+    Finding { request: 0, fault: :depends_on_unread(1) },
+    // With a third item it would have given the 6, and still not have read the third.
+    Finding { request: 1, fault: :depends_on_unread(1) },
+  ]
 }
 
 // Passes its input on, and never pulls on a source that says that it's empty.
