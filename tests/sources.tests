@@ -145,3 +145,43 @@ test "by default there are 100 more requests than all the finite sources have it
   expect check(Chain {}, finite).reached_end()
   expect check(Chain {}, finite.list() + [counting(), numbers([3, 4])]).requests.size == 253
 }
+
+// Gives all the pairs of a zip in one list. If the first source was the one that ended, it then
+// gives a list with the next item of the second, if there is one.
+data PairsThenRest { has_paired: Bool = false, is_done: Bool = false }
+
+PairsThenRest is Adaptor {
+  fn next(edit self, edit input: Input<Int>) -> List<Int>? fails CutOff {
+    if replace(edit @has_paired, true) {
+      if replace(edit @is_done, true) { return none }
+      return [input.pull(1)].filter_map(item => item)
+    }
+
+    var pairs = List<Int>()
+    while not @is_done and input.pull(0) is some(left) {
+      if input.pull(1) is some(right) { pairs.extend([left, right]) } else { @is_done = true }
+    }
+
+    pairs
+  }
+}
+
+test "a pull stays needed if a later request finds that the other source had ended too" {
+  report = check(PairsThenRest {}, [numbers([1]), numbers([2])])
+  expect report.outputs() == [[1, 2], []]
+  expect report.findings == []
+}
+
+// A zip that only asks for its second source's hint once it has said that it's done.
+data LateCuriousZip { zip: Zip = Zip {} }
+
+LateCuriousZip is Adaptor {
+  fn next(edit self, edit input: Input<Int>) -> (Int, Int)? fails CutOff {
+    if @zip.is_done { _ = input.size_hint(1) }
+    @zip.next(edit input)
+  }
+}
+
+test "a pull stays needed if a later request asks for the other source's hint" {
+  expect check(LateCuriousZip {}, [numbers([1]), numbers([2])]).findings == []
+}
