@@ -8,6 +8,12 @@ import ./machines { Machine, Tape, bit_lists, longest_input, random_machine, ran
 const request_limit = 6
 const pull_limit = 3
 
+const small_limits = Limits {
+  requests: request_limit,
+  pulls_per_request: pull_limit,
+  varied_items: longest_input,
+}
+
 // Something that a machine was told about its input.
 type Sight = item(Int?) | hint(SizeHint)
 
@@ -134,6 +140,19 @@ fn is_needed(machine: Machine, turns: [Turn], world: [Tape], source: Int, positi
     and changes_answer(machine, turns, world, source, world[source].all_variations(position))
 }
 
+// Whether a position that had been read was needed at some turn, given what was known by then.
+fn was_ever_needed(machine: Machine, turns: [Turn], tapes: [Tape], source: Int, at: Int) -> Bool {
+  for index, turn in turns {
+    if turn.read[source] <= at { continue }
+    worlds = other_worlds(tapes, source, turn.read)
+    if worlds.any(world => is_needed(machine, turns[..index + 1], world, source, at)) {
+      return true
+    }
+  }
+
+  false
+}
+
 fn changes_answer(machine: Machine, turns: [Turn], tapes: [Tape], source: Int, by: [Tape]) -> Bool {
   by.any(tape => first_difference(machine, turns, with_tape(tapes, source, tape)) is not none)
 }
@@ -172,8 +191,7 @@ fn expect_true_demand(
     expect needed <= read
     expect needed == 0
       or is_needed(machine, turns, tapes, source, needed - 1)
-      or other_worlds(tapes, source, run[run.size - 1].read)
-        .any(world => is_needed(machine, turns, world, source, needed - 1))
+      or was_ever_needed(machine, turns, tapes, source, needed - 1)
     for position in needed..read {
       expect not changes_answer(machine, turns, tapes, source, tape.promised_variations(position))
     }
@@ -212,13 +230,7 @@ fn expected_faults(run: [Turn], request: Int, demands: [Demand], lookahead: Size
 }
 
 fn expect_same_as_model(machine: Machine, tapes: [Tape], lookahead: Size) {
-  limits = Limits {
-    requests: request_limit,
-    pulls_per_request: pull_limit,
-    varied_items: longest_input,
-  }
-
-  report = check(machine, tapes.map(tape => tape.source()), lookahead, limits)
+  report = check(machine, tapes.map(tape => tape.source()), lookahead, small_limits)
   end = play(machine, tapes, request_limit).find_where(turn => turn.answer is :done)
   run = play(machine, tapes, if end is some(at) { at + 3 } else { request_limit })
   expect report.requests.map(request => (request.hint, request.answer, request.pulls))
@@ -254,5 +266,20 @@ test "the reports on up to three sources of any kind agree with the model" {
   for _ in 0..300 {
     tapes = List.filled_by(sources, _ => random_tape(edit rng))
     expect_same_as_model(random_machine(edit rng, sources), tapes, rng.below(3))
+  }
+}
+
+test "what a request is found to need or depend on doesn't change with the requests after it" {
+  sources = each(1..=3)
+  var rng = random.new(each(0..10))
+  for _ in 0..300 {
+    machine = random_machine(edit rng, sources)
+    inputs = List.filled_by(sources, _ => random_tape(edit rng).source())
+    whole = check(machine, inputs, 0, small_limits).requests.map(request => request.demands)
+    for requests in 1..=request_limit {
+      limits = Limits { ..small_limits, requests, requests_after_end: rng.below(2) }
+      part = check(machine, inputs, 0, limits).requests.map(request => request.demands)
+      expect part == whole[..part.size]
+    }
   }
 }
