@@ -19,7 +19,7 @@
 - An overread is reported on a request that reads on, and not on the later ones that only use up what was read.
 - The pull that goes over the limit is recorded as refused. Whatever that request then returns is ignored, and its need isn't judged.
 - Several sources share one pull limit.
-- While one source is varied, the others keep all that the adaptor learned of them in the whole run: what it read, and the size of each whose hint it asked for. The rest may change. So a zip that asks for no hints needs a lookahead of 1 only if it loses an item.
+- While one source is varied, the others keep all that the adaptor had learned of them by the answer in question: what it read, and the size of each whose hint it asked for. The rest may change, and later requests make no difference. So a plain zip that asks for no hints needs a lookahead of 1 only if it loses an item.
 - A varied run that is cut off shows neither a need nor a dependence.
 - Using a source's hint to skip a pull that would have found its end isn't a dependence on unread input.
 - Two outputs that each hold a NaN count as the same answer.

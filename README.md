@@ -52,7 +52,7 @@ The package varies a source by ending it early, by replacing an item and by addi
 
 If the adaptor asks for a source's hint, the source is also tried at every other size, from empty to `varied_items` more than it has.
 
-With several sources, one is varied at a time. The others may go on differently past what was read of them, but one whose hint the adaptor asked for keeps its size. So reading on is an overread once another source's hint has settled the answer.
+With several sources, one is varied at a time. The others may go on differently past what had been read of them by that answer, but one whose hint the adaptor had asked for keeps its size. So reading on is an overread once another source's hint has settled the answer.
 
 | Finding | What the request did |
 |-|-|
@@ -86,7 +86,7 @@ These are proved of `check`, for any number of sources, finite or endless.
 - **Pulls.** Each pull adds exactly one record to the current request, and the adaptor gets the item that the record names. No position is skipped or served twice, and a source only moves on by the pulls that are charged to a request.
 - **The limit.** No request gets more pulls than its limit on endless or ended sources. A cut-off is reported exactly when a request tried for one more. The run stops there, and otherwise makes just the requests that the limits ask for.
 - **Hints.** The adaptor's `size_hint` is told each source's own hint, which is exact or promises nothing. The items that followed its answer are counted correctly, and it's reported as false exactly when no count that fits what was seen would meet it.
-- **Lookahead.** In a report that passes, no source is ever read further past its need than the lookahead. A need is never made up: behind each is a varied run that changed one of the answers so far. In that run the source differs only from the needed position on, and the other sources agree with all that the adaptor read of them, and with any hints that it asked for.
+- **Lookahead.** In a report that passes, no source is ever read further past its need than the lookahead. A need is never made up: behind each is a varied run that changed one of the answers so far. In that run the source differs only from the needed position on, and the other sources agree with all that the adaptor had learned of them by that answer, from pulls or from hints.
 - **Endings.** Every pull after a source's end is reported, with its request, its source and how many there were, apart from one that goes over the limit, which is reported as the cut-off. Every item after the adaptor's own end is reported too.
 - **Dependence.** It's only reported if a varied run gave another answer, though neither run had read the part that was changed.
 - **Findings.** They're exactly the faults that `report.requests` shows, with the right numbers.

@@ -36,12 +36,11 @@ pub fn Experiment.needs(self, source: Size) -> List<Size> {
       or any Experiment<A>.first_change(_, start, varied, _) returned some(change) {
         change.request <= request
           and @is_before(start, source, need - 1)
-          and @only_varies(varied, source, need - 1)
+          and @only_varies(varied, source, need - 1, change.request)
       }
   }
 
   answered = @answered()
-  surroundings = @surroundings()
   var needs = List<Size>.filled(answered.size, 0), start = Run(@adaptor, @sources, @limits)
   var first_unread = 0
   for reader, step in answered {
@@ -55,7 +54,7 @@ pub fn Experiment.needs(self, source: Size) -> List<Size> {
       invariant start.requests_made <= reader and @is_before(start, source, first_unread)
 
       @advance(edit start, reader)
-      first = @first_to_need(start, surroundings, source, position, reader, soonest)
+      first = @first_to_need(start, source, position, reader, soonest)
       if first < soonest { needs[first] = position + 1 }
       soonest = first
       if soonest == reader { break }
@@ -85,49 +84,85 @@ fn Experiment.advance(self, edit run: Run<A>, request: Size) {
 fn Experiment.first_to_need(
   self,
   start: Run<A>,
-  surroundings: [List<Source<A.In>>],
   source: Size,
   position: Size,
   from: Size,
   to: Size,
 ) -> Size {
-  proved require every others in surroundings { @are_lookalikes(others) }
   proved require @is_before(start, source, position)
 
   claim result >= to
     or any Experiment<A>.first_change(_, forked, varied, _) returned some(change) {
       change.request <= result
         and @is_before(forked, source, position)
-        and @only_varies(varied, source, position)
+        and @only_varies(varied, source, position, change.request)
     }
 
   var first = to
   for varied in @sources[source].variations(position, @limits.varied_items) {
-    for others in surroundings {
-      if @first_change(start, with_source(others, source, varied), first) is some(change) {
-        if change.request <= from { return from }
-        first = change.request
+    sources = with_source(@sources, source, varied)
+    if @first_change(start, sources, first) is some(change) { first = change.request }
+    if first <= from { return from }
+
+    // The answers may only have stayed the same because of what the other sources happened to hold.
+    var next_to_try = from
+    for request in @requests_that_stray(start, sources, source, first) {
+      if request < next_to_try { continue }
+      imagined = with_source(@lookalikes(request), source, varied)
+      change = @first_change(start, imagined, first) else break
+      if change.request <= request {
+        first = request
+        break
       }
+
+      // The adaptor may have told these lookalikes from the real sources by then, so this change
+      // proves nothing. But it says which request is worth trying next.
+      next_to_try = change.request
     }
+
+    if first == from { break }
   }
 
   first
 }
 
-// What the other sources may be while one is varied: as they are, or others that the adaptor
-// couldn't have told from them. Without the second, a zip of two equal lengths would seem to have
-// had no need to look for the end of the first, though it couldn't have known that the other had
-// ended too. If it could tell them apart, a changed answer might be their doing and prove nothing.
-fn Experiment.surroundings(self) -> List<List<Source<A.In>>> {
-  claim every others in result { @are_lookalikes(others) }
+// Which of the first `count` requests a varied run might answer otherwise among lookalikes. Those
+// are the ones by which it knows more of another source than the recorded run did, or has been cut
+// off, since a lookalike is never endless.
+fn Experiment.requests_that_stray(
+  self,
+  start: Run<A>,
+  sources: [Source<A.In>],
+  varied: Size,
+  count: Size,
+) -> List<Size> {
+  if sources.size == 1 { return [] }
 
-  if @sources.size == 1 or @steps.is_empty() { return [@sources] }
-  last = @steps[@steps.size - 1]
-  lookalikes = List.filled_by(@sources.size, index => {
-    @sources[index].lookalike(last.read[index], last.hints_seen.has(index), @limits.varied_items)
+  var run = start.fork(sources), strays = List<Size>()
+  for request in run.requests_made..count {
+    step = run.request()
+    if step.answer is :cut_off {
+      return strays + List.filled_by(count - request, at => request + at)
+    }
+
+    if knows_more(step, @steps[request], varied) { strays.push(request) }
+  }
+
+  strays
+}
+
+// Sources that the adaptor couldn't have told from the real ones, up to the end of a request.
+// Without them, a zip of two equal lengths would seem to have had no need to look for the end of
+// the first, though it couldn't have known that the other had ended too. If it could tell them
+// apart, a changed answer might be their doing and prove nothing.
+fn Experiment.lookalikes(self, request: Size) -> List<Source<A.In>> {
+  claim result.size == @sources.size
+  claim every index, source in result { @is_lookalike(source, index, request) }
+
+  step = @steps[request]
+  List.filled_by(@sources.size, index => {
+    @sources[index].lookalike(step.read[index], step.hints_seen.has(index), @limits.varied_items)
   })
-
-  [@sources, lookalikes]
 }
 
 // The requests whose answers change with a part of a source that hasn't been read. All that an
@@ -174,7 +209,7 @@ pub fn Experiment.dependent_requests(self, source: Size) -> Set<Size> {
     // fine to skip the last pull on a source whose hint says that it's empty.
     if change.read[source] <= shared {
       prove @is_before(start, source, shared)
-      prove @only_varies(varied, source, shared)
+      prove @only_varies(varied, source, shared, change.request)
       prove @steps[change.request].read[source] <= shared
       prove @is_unread_change(start, varied, source, change)
       dependent.add(change.request)
@@ -207,16 +242,15 @@ fn Experiment.first_change(self, start: Run<A>, sources: [Source<A.In>], count: 
   none
 }
 
-spec fn Experiment.are_lookalikes(self, sources: [Source<A.In>]) -> Bool {
-  sources.size == @sources.size and every index, source in sources { @is_lookalike(source, index) }
-}
-
-// Whether a source agrees with all that the adaptor learned about the one at this index.
-spec fn Experiment.is_lookalike(self, source: Source<A.In>, index: Int) -> Bool {
+// Whether a source agrees with all that the adaptor learned about the one at this index, up to the
+// end of a request.
+spec fn Experiment.is_lookalike(self, source: Source<A.In>, index: Int, request: Int) -> Bool {
   real = @sources.get(index) else return false
-  every step in @steps {
-    source.starts_like(real, step.read.get(index) else 0)
-      and (source.hints_like(real) or not step.hints_seen.any(seen => seen == index))
+  every at, step in @steps {
+    if at <= request {
+      source.starts_like(real, step.read.get(index) else 0)
+        and (source.hints_like(real) or not step.hints_seen.any(seen => seen == index))
+    }
   }
 }
 
@@ -227,14 +261,20 @@ spec fn Experiment.is_before(self, run: Run<A>, source: Int, position: Int) -> B
   }
 }
 
-// Whether all that the adaptor could notice about these sources is a change to one of them, from a
-// position on.
-spec fn Experiment.only_varies(self, sources: [Source<A.In>], varied: Int, position: Int) -> Bool {
+// Whether all that the adaptor could notice about these sources, up to the end of a request, is a
+// change to one of them from a position on.
+spec fn Experiment.only_varies(
+  self,
+  sources: [Source<A.In>],
+  varied: Int,
+  position: Int,
+  request: Int,
+) -> Bool {
   sources.size == @sources.size and every index, source in sources {
     if index == varied {
       Size.of(position) is some(count) and source.starts_like(@sources[index], count)
     } else {
-      @is_lookalike(source, index)
+      @is_lookalike(source, index, request)
     }
   }
 }
@@ -254,7 +294,7 @@ spec fn Experiment.is_unread_change(
     recorded <= position
       and read <= position
       and @is_before(start, source, position)
-      and @only_varies(sources, source, position)
+      and @only_varies(sources, source, position, change.request)
   }
 }
 
@@ -271,6 +311,16 @@ fn with_source<Item: Owned + Copy>(
   var changed = copy sources
   changed[index] = source
   changed
+}
+
+// Whether one step has learned something that another hasn't, about any source but one.
+fn knows_more<Out: Owned>(step: Step<Out>, than: Step<Out>, apart_from: Size) -> Bool {
+  for source, read in step.read {
+    has_new_hint = step.hints_seen.has(source) and not than.hints_seen.has(source)
+    if source != apart_from and (read > than.read[source] or has_new_hint) { return true }
+  }
+
+  false
 }
 
 // An output that holds a NaN isn't equal to itself, so two of those can't be told apart.

@@ -185,3 +185,19 @@ LateCuriousZip is Adaptor {
 test "a pull stays needed if a later request asks for the other source's hint" {
   expect check(LateCuriousZip {}, [numbers([1]), numbers([2])]).findings == []
 }
+
+// Gives as many items of its second source as the first says, or one if that has ended.
+data SizedChunks {}
+
+SizedChunks is Adaptor {
+  fn next(edit self, edit input: Input<Int>) -> List<Int>? fails CutOff {
+    var chunk = List<Int>()
+    for _ in 0..(input.pull(0) else 1) { chunk.push(try input.pull(1)) }
+    chunk
+  }
+}
+
+test "a need is found even if showing it takes more of an endless source than the limit allows" {
+  limits = Limits { requests: 1, pulls_per_request: 1 }
+  expect check(SizedChunks {}, [Source.finite([1], [2]), counting()], 0, limits).passed()
+}
