@@ -188,10 +188,9 @@ internal spec fn Source.length(self) -> Int? {
   }
 }
 
-// Whether pulls on two sources get the same items, or the same end, at their first `count`
-// positions.
+// Whether two sources can only be told apart by what they hold past their first `count` positions.
 internal spec fn Source.starts_like(self, other: Source<Item>, count: Size) -> Bool {
-  every position in 0..count {
+  @gives_hints == other.gives_hints and every position in 0..count {
     @has_item(position) == other.has_item(position)
       and if @has_item(position) { identical(@item(position), other.item(position)) }
   }
