@@ -5,6 +5,9 @@
 - **Is a pull needed if another source's hint had already settled the answer?** We say no. So a zip that has seen that its second source is empty, and still looks for the end of its first, needs a lookahead of 1.
 - **Is the pull limit for one request, or for a whole run?** We take it to be for one request, so that asking for more outputs never gets a lazy adaptor cut off.
 - **Is it a fault to pass a request on to a source that has ended, if the adaptor itself has already said that it's done?** We say yes, and the user can turn those requests off.
+- **Should a run on finite sources fail if it never reaches the adaptor's end?** Today it passes, and only `reached_end()` and the chart say so. An adaptor that gives each of 101 items twice, and then pulls after the end, has no findings under the default limits. A finding would catch that, but would also fail one that rightly cycles forever.
+- **Should outputs that hold a NaN be told apart by their other parts?** Today they aren't, since `==` can't do it. So a correct (count, sum) of `[1.0, NaN, 2.0]` is blamed for an overread, and a (NaN, is last) that was taken from a hint passes. Telling them apart would take a comparison from the user, or a narrower type of output.
+- **Should an adaptor that catches `CutOff` 10,000 times in a request be reported?** Today the check panics, even if the adaptor would have stopped after 20,000 pulls. Without that limit, one that never stops would hang the check.
 
 ## Rules that must always hold
 1. Each pull is charged to exactly one output request.
@@ -20,6 +23,6 @@
 - The pull that goes over the limit is recorded as refused. Whatever that request then returns is ignored, and its need isn't judged.
 - Several sources share one pull limit.
 - While one source is varied, the others keep all that the adaptor had learned of them by the answer in question: what it read, and the size of each whose hint it asked for. The rest may change, and later requests make no difference. So a plain zip that asks for no hints needs a lookahead of 1 only if it loses an item.
-- A varied run that is cut off shows neither a need nor a dependence.
-- Using a source's hint to skip a pull that would have found its end isn't a dependence on unread input.
-- Two outputs that each hold a NaN count as the same answer.
+- A varied run that is cut off shows neither a need nor a dependence. So an adaptor that would pull forever on an ended source can be blamed for an overread on an endless one.
+- Using a source's hint to skip a pull isn't a dependence on unread input, as long as one of the two runs reads the part where their sources differ.
+- A source is made longer by at least one item, even if `varied_items` is 0.

@@ -43,7 +43,7 @@ request  hint    answer  source  read  needed  pulls
 
 Passed.
 ```
-In a test, write `expect report.findings == []`, which shows them if there are any. `report.requests` has the chart's data and every pull. demo/main.stet shows adaptors that fail, such as one whose first bar is `##++!!!!`: two pulls that it needed, two of lookahead and four too many.
+In a test, write `expect report.findings == []`, which shows them if there are any. If the adaptor should end, write `expect report.reached_end()` too, since one that gives more items than it reads can use up its requests first, and then its ending isn't checked. `report.requests` has the chart's data and every pull. demo/main.stet shows adaptors that fail, such as one whose first bar is `##++!!!!`: two pulls that it needed, two of lookahead and four too many.
 
 ## Lookahead and alternatives
 `read` and `needed` are running totals, in which a source's end counts as one more item. An item is *needed* once changing the source from there on changes an answer that has been given. The *lookahead* is how far `read` may be ahead of `needed`, for each source. So a filter or a sort has none, and a buffer of four has three.
@@ -66,6 +66,8 @@ With several sources, one is varied at a time. The others may go on differently 
 ## Sources and limits
 - `Source.endless(item_at, alternatives)` takes a named function from a position to an item. `source.without_hints()` hides a finite source's size.
 - For a zip or a merge, pass several sources and call `input.pull(1)`. They share one type of item, which may be a variant.
+- Outputs are compared with `==`, and any two that hold a NaN count as the same, whatever else they hold. That can hide a need or a dependence, so if a float may be a NaN, give its `bits()`.
+- `chart` has to print the outputs. If they're optionals or lists of bytes, put them in a `data` record.
 - An `Input` is also an `Iterator` over its first source, so `next` can call steps that you wrote for any iterator.
 
 Pass `limits: Limits { … }` to change these.
@@ -77,7 +79,7 @@ Pass `limits: Limits { … }` to change these.
 | `pulls_per_request` | 1,000 | The pull limit. A finite source's own items don't count. |
 | `varied_items` | 100 | How many items to add when a source is made longer. |
 
-A lazy adaptor takes under a second on 100,000 items. For one that overreads its whole source, or calls `input.size_hint()` in `next`, the time grows with the square of the source's length, so keep that to a few thousand.
+A lazy adaptor that holds only a few items takes under a second on 100,000, and one with a buffer of 64 takes about three. For one that overreads its whole source, remembers all that it has seen, or calls `input.size_hint()` in `next`, the time grows with the square of the source's length, so keep that to a few thousand.
 
 A pull is the only place where an adaptor can be stopped, so one that loops without pulling hangs the check. One that catches `CutOff` is still reported, but if it does so 10,000 times in a request, the check panics. A panic in the adaptor ends the check too.
 
@@ -94,11 +96,11 @@ These are proved of `check`, for any number of sources, finite or endless.
 The proofs are about checks that return, with `Int` items and outputs. They're made for the adaptor in proved.stet, whose pulls, answers and hints are any functions of what it has seen. A report is about the sources that you gave, and says nothing about others.
 
 ## What's only tested
-- That the search finds a need or a dependence that's there. A missed need is reported as an overread, and a missed dependence isn't reported.
+- That the search finds a need or a dependence that's there. A missed need is reported as an overread. A dependence isn't found if it only shows when a source has more than `varied_items` extra items, or when two sources change size together.
 - That a varied run, which carries on from a copy of the adaptor partway through, goes as it would have from the top.
 - That a `Source` holds the items that you gave it, that each recorded answer is what `next` returned, and that varied runs have the same limits.
 - Other types of item, outputs with a NaN, the chart and the speed.
 
-The reports on 12,000 made-up adaptors are compared with a plain model, which starts every run from the top and tries every short continuation of the input. They have one to three sources, which may be endless or give no hints.
+The reports on 12,000 made-up adaptors are compared with a plain model, which starts every run from the top and tries every short continuation of the input. They have one to three sources, which may be endless or give no hints. On 9,000 more, stopping the run early changes no need or dependence.
 
 A pull on a source that doesn't exist, or a source with no alternatives, is checked at run time and causes a panic.
