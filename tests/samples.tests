@@ -3,10 +3,13 @@
 import laziness { Adaptor, CutOff, Input, Report, SizeHint, Source }
 
 const alternatives: List<Int> = [0, 1, -1]
+const wide_alternatives: List<Int> = [0, 1, -5, 1000]
 
 pub fn numbers(items: [Int]) -> Source<Int> { Source.finite(items, alternatives) }
 
 pub fn counting() -> Source<Int> { Source.endless(position_itself, alternatives) }
+
+pub fn wide_numbers(items: [Int]) -> Source<Int> { Source.finite(items, wide_alternatives) }
 
 fn position_itself(position: Size) -> Int { position }
 
