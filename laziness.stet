@@ -103,6 +103,15 @@ pub fn check<A: Adaptor>(
       == (request.answer is :item(_) and report.has_ended(result.requests, index))
   }
 
+  // On finite sources, an adaptor only passes if it said that it was done.
+  spec has_to_end = limits.must_end and every source in sources { source.length() is not none }
+  claim if has_to_end and limits.requests != 0 and result.passed() { result.reached_end() }
+
+  // One that did say so is never reported for not ending.
+  claim if result.reached_end() {
+    every finding in result.findings { finding.fault is not :no_end }
+  }
+
   // In a report that passes, no source is ever further ahead of its need than the lookahead.
   claim if result.passed() {
     every request in result.requests {

@@ -18,6 +18,8 @@ pub type Fault =
   | item_after_end
   // The hint that came before it doesn't fit the number of items that followed.
   | false_hint(hint: SizeHint, followed: Followed)
+  // It was the last one allowed, and the adaptor hadn't ended, though it had to.
+  | no_end
 
 // A fault, and the position of the request that it belongs to.
 pub data Finding { request: Size, fault: Fault }
@@ -32,6 +34,7 @@ Finding is Shown {
         "made {count.with_noun("pull", "pulls")} on source {source} after its end"
       :item_after_end => "gave an item after the adaptor had said that it was done"
       :false_hint(hint, followed) => "came after a size hint of {hint}, but {followed} followed"
+      :no_end => "was the last one allowed, and the adaptor hadn't ended"
     }
 
     "Request {@request} {what}."
@@ -176,6 +179,7 @@ internal spec fn has_fault<Out: Owned>(
     :item_after_end => is_after_end and request.answer is :item(_)
     :false_hint(hint, followed) =>
       hint == request.hint and followed == request.followed and hint.is_false(followed)
+    :no_end => false
   }
 }
 

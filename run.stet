@@ -29,6 +29,8 @@ pub data Limits {
   pulls_per_request: Size = 1000,
   // How many items to add when a source is made longer, to see whether that changes an answer.
   varied_items: Size = 100,
+  // Whether it's a fault to use up the requests without ending, if no source is endless.
+  must_end: Bool = true,
 }
 
 pub type Answer<Out: Owned> = item(Out) | done | cut_off

@@ -1,7 +1,7 @@
 // Compares the reports on made-up adaptors with a plain model. The model shares no code with the
 // package. It always starts from the top, and tries every way that the input could have gone on.
 
-import laziness { Answer, Demand, Fault, Followed, Limits, Pull, SizeHint, check }
+import laziness { Answer, Demand, Fault, Finding, Followed, Limits, Pull, SizeHint, check }
 import random
 import ./machines { Machine, Tape, bit_lists, longest_input, random_machine, random_tape }
 
@@ -229,14 +229,15 @@ fn expected_faults(run: [Turn], request: Int, demands: [Demand], lookahead: Size
   faults
 }
 
-fn expect_same_as_model(machine: Machine, tapes: [Tape], lookahead: Size) {
-  report = check(machine, tapes.map(tape => tape.source()), lookahead, small_limits)
+fn expect_same_as_model(machine: Machine, tapes: [Tape], lookahead: Size, must_end: Bool) {
+  limits = Limits { ..small_limits, must_end }
+  report = check(machine, tapes.map(tape => tape.source()), lookahead, limits)
   end = play(machine, tapes, request_limit).find_where(turn => turn.answer is :done)
   run = play(machine, tapes, if end is some(at) { at + 3 } else { request_limit })
   expect report.requests.map(request => (request.hint, request.answer, request.pulls))
     == run.map(turn => (turn.hint, turn.answer, turn.pulls))
 
-  var most_ahead = 0
+  var most_ahead = 0, findings = List<Finding>()
   for index, request in report.requests {
     expect request.demands.size == tapes.size
     for source, demand in request.demands {
@@ -244,10 +245,16 @@ fn expect_same_as_model(machine: Machine, tapes: [Tape], lookahead: Size) {
       most_ahead = max(most_ahead, demand.read - (demand.needed else demand.read))
     }
 
-    expect report.findings.filter(finding => finding.request == index).map(finding => finding.fault)
-      == expected_faults(run, index, request.demands, lookahead)
+    faults = expected_faults(run, index, request.demands, lookahead)
+    findings += faults.map(fault => Finding { request: index, fault })
   }
 
+  is_used_up = end is none and not run.any(turn => turn.answer is :cut_off)
+  if must_end and is_used_up and not tapes.any(tape => tape.is_endless) {
+    findings.push(Finding { request: request_limit - 1, fault: :no_end })
+  }
+
+  expect report.findings == findings
   expect report.findings.any(finding => finding.fault is :overread(_, _))
     == (most_ahead > lookahead)
 }
@@ -256,7 +263,8 @@ test "the reports on one finite source agree with the model" {
   var rng = random.new(each(0..10))
   for _ in 0..300 {
     tape = Tape { items: bit_lists[rng.below(bit_lists.size)] }
-    expect_same_as_model(random_machine(edit rng, 1), [tape], rng.below(3))
+    (machine, lookahead) = (random_machine(edit rng, 1), rng.below(3))
+    for must_end in [true, false] { expect_same_as_model(machine, [tape], lookahead, must_end) }
   }
 }
 
@@ -265,7 +273,8 @@ test "the reports on up to three sources of any kind agree with the model" {
   var rng = random.new(each(0..10))
   for _ in 0..300 {
     tapes = List.filled_by(sources, _ => random_tape(edit rng))
-    expect_same_as_model(random_machine(edit rng, sources), tapes, rng.below(3))
+    (machine, lookahead) = (random_machine(edit rng, sources), rng.below(3))
+    for must_end in [true, false] { expect_same_as_model(machine, tapes, lookahead, must_end) }
   }
 }
 
