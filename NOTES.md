@@ -5,7 +5,6 @@
 - **Is a pull needed if another source's hint had already settled the answer?** We say no. So a zip that has seen that its second source is empty, and still looks for the end of its first, needs a lookahead of 1.
 - **Is the pull limit for one request, or for a whole run?** We take it to be for one request, so that asking for more outputs never gets a lazy adaptor cut off.
 - **Is it a fault to pass a request on to a source that has ended, if the adaptor itself has already said that it's done?** We say yes, and the user can turn those requests off.
-- **Should a run on finite sources fail if it never reaches the adaptor's end?** Today it passes, and only `reached_end()` and the chart say so. An adaptor that gives each of 101 items twice, and then pulls after the end, has no findings under the default limits. A finding would catch that, but would also fail one that rightly cycles forever.
 - **Should outputs that hold a NaN be told apart by their other parts?** Today they aren't, since `==` can't do it. So a correct (count, sum) of `[1.0, NaN, 2.0]` is blamed for an overread, and a (NaN, is last) that was taken from a hint passes. Telling them apart would take a comparison from the user, or a narrower type of output.
 - **Should an adaptor that catches `CutOff` 10,000 times in a request be reported?** Today the check panics, even if the adaptor would have stopped after 20,000 pulls. Without that limit, one that never stops would hang the check.
 
@@ -16,6 +15,8 @@
 4. An adaptor that reads further ahead than it claims never passes.
 5. Every pull after a source's end is reported, and so is every item after the adaptor's own end.
 6. An adaptor is only said to depend on unread input if two runs show it.
+7. If no source is endless and at least one request is made, a report only passes if the adaptor said that it was done, unless `must_end` is false.
+8. An adaptor that said that it was done is never reported for not ending.
 
 ## Other rules
 - Requests and sources are numbered from 0, in the chart as in the report.

@@ -43,7 +43,7 @@ request  hint    answer  source  read  needed  pulls
 
 Passed.
 ```
-In a test, write `expect report.findings == []`, which shows them if there are any. If the adaptor should end, write `expect report.reached_end()` too, since one that gives more items than it reads can use up its requests first, and then its ending isn't checked. `report.requests` has the chart's data and every pull. demo/main.stet shows adaptors that fail, such as one whose first bar is `##++!!!!`: two pulls that it needed, two of lookahead and four too many.
+In a test, write `expect report.findings == []`, which shows them if there are any. `report.requests` has the chart's data and every pull. demo/main.stet shows adaptors that fail, such as one whose first bar is `##++!!!!`: two pulls that it needed, two of lookahead and four too many.
 
 ## Lookahead and alternatives
 `read` and `needed` are running totals, in which a source's end counts as one more item. An item is *needed* once changing the source from there on changes an answer that has been given. The *lookahead* is how far `read` may be ahead of `needed`, for each source. So a filter or a sort has none, and a buffer of four has three.
@@ -62,6 +62,14 @@ With several sources, one is varied at a time. The others may go on differently 
 | `:pull_after_end` | It pulled on a source that had already said that it had ended. |
 | `:item_after_end` | It gave an item after the adaptor had said that it was done. |
 | `:depends_on_unread` | Its answer changed with input that it never pulled, which it can only learn about from `input.size_hint()`. |
+| `:no_end` | It was the last one allowed, and the adaptor hadn't ended, though no source is endless. |
+
+## Ending
+If no source is endless, the adaptor has to say that it's done before it has used up its `requests`, whether that's the default or your own number. Otherwise the last request gets `:no_end`, which is the report's last finding. A run that was cut off doesn't get it, and nor does a run of no requests.
+
+A check can't tell a long run from one that never ends. So a correct adaptor that gives more items than it reads may need more `requests`: one for each output, and one to say that it's done. To check a cycle, or only the first few outputs, set `must_end` to false.
+
+With `must_end` false, or with any endless source, a run can pass without reaching the adaptor's end, and then its ending isn't checked. If it should end there, as a take does, write `expect report.reached_end()` too.
 
 ## Sources and limits
 - `Source.endless(item_at, alternatives)` takes a named function from a position to an item. `source.without_hints()` hides a finite source's size.
@@ -78,6 +86,7 @@ Pass `limits: Limits { … }` to change these.
 | `requests_after_end` | 2 | How often to ask again once it's done. Use 0 if its callers never do. |
 | `pulls_per_request` | 1,000 | The pull limit. A finite source's own items don't count. |
 | `varied_items` | 100 | How many items to add when a source is made longer. |
+| `must_end` | true | Whether it's a fault to use up the requests without ending, if no source is endless. |
 
 A lazy adaptor that holds only a few items takes under a second on 100,000, and one with a buffer of 64 takes about three. For one that overreads its whole source, remembers all that it has seen, or calls `input.size_hint()` in `next`, the time grows with the square of the source's length, so keep that to a few thousand.
 
@@ -90,8 +99,9 @@ These are proved of `check`, for any number of sources, finite or endless.
 - **Hints.** The adaptor's `size_hint` is told each source's own hint, which is exact or promises nothing. The items that followed its answer are counted correctly, and it's reported as false exactly when no count that fits what was seen would meet it.
 - **Lookahead.** In a report that passes, no source is ever read further past its need than the lookahead. A need is never made up: behind each is a varied run that changed one of the answers so far. In that run the source differs only from the needed position on, and the other sources agree with all that the adaptor had learned of them by that answer, from pulls or from hints.
 - **Endings.** Every pull after a source's end is reported, with its request, its source and how many there were, apart from one that goes over the limit, which is reported as the cut-off. Every item after the adaptor's own end is reported too.
+- **Not ending.** If `must_end` is true, no source is endless and `requests` isn't 0, a report only passes if the adaptor said that it was done. `:no_end` is reported exactly when those hold and every request gave an item, and only on the last request. So an adaptor that said that it was done never gets it.
 - **Dependence.** It's only reported if a varied run gave another answer, though neither run had read the part that was changed.
-- **Findings.** They're exactly the faults that `report.requests` shows, with the right numbers.
+- **Findings.** They're exactly the faults that `report.requests` shows, given the lookahead, the limits and whether a source is endless. They have the right numbers.
 
 The proofs are about checks that return, with `Int` items and outputs. They're made for the adaptor in proved.stet, whose pulls, answers and hints are any functions of what it has seen. A report is about the sources that you gave, and says nothing about others.
 
@@ -99,7 +109,7 @@ The proofs are about checks that return, with `Int` items and outputs. They're m
 - That the search finds a need or a dependence that's there. A missed need is reported as an overread. A dependence isn't found if it only shows when a source has more than `varied_items` extra items, or when two sources change size together.
 - That a varied run, which carries on from a copy of the adaptor partway through, goes as it would have from the top.
 - That a `Source` holds the items that you gave it, that each recorded answer is what `next` returned, and that varied runs have the same limits.
-- Other types of item, outputs with a NaN, the chart and the speed.
+- The order of the findings, other types of item, outputs with a NaN, the chart and the speed.
 
 The reports on 12,000 made-up adaptors are compared with a plain model, which starts every run from the top and tries every short continuation of the input. They have one to three sources, which may be endless or give no hints. On 9,000 more, stopping the run early changes no need or dependence.
 

@@ -59,11 +59,13 @@ pub fn check<A: Adaptor>(
   }
 
   // Nothing is reported that didn't happen.
+  spec has_to_end = limits.must_end and every source in sources { source.length() is not none }
   claim every finding in result.findings {
     result.requests.get(finding.request) is some(request)
       and report.has_fault(
         request,
         report.has_ended(result.requests, finding.request),
+        has_to_end and finding.request == result.requests.size - 1,
         lookahead,
         limits.pulls_per_request,
         finding.fault,
@@ -103,11 +105,26 @@ pub fn check<A: Adaptor>(
       == (request.answer is :item(_) and report.has_ended(result.requests, index))
   }
 
-  // On finite sources, an adaptor only passes if it said that it was done.
-  spec has_to_end = limits.must_end and every source in sources { source.length() is not none }
-  claim if has_to_end and limits.requests != 0 and result.passed() { result.reached_end() }
+  // Not ending is reported on the last request, exactly when every request gave an item.
+  claim every index in 0..result.requests.size {
+    result.has(index, :no_end)
+      == (has_to_end
+        and index == result.requests.size - 1
+        and every request in result.requests { request.answer is :item(_) })
+  }
 
-  // One that did say so is never reported for not ending.
+  // On finite sources, an adaptor only passes if it said that it was done.
+  claim if has_to_end and limits.requests != 0 and result.passed() { result.reached_end() } by {
+    prove not result.requests.is_empty()
+    prove every index, request in result.requests {
+      not result.has(index, :cut_off(limits.pulls_per_request))
+    }
+
+    prove every request in result.requests { request.answer is not :cut_off }
+    prove not result.has(result.requests.size - 1, :no_end)
+  }
+
+  // An adaptor that said that it was done is never reported for not ending.
   claim if result.reached_end() {
     every finding in result.findings { finding.fault is not :no_end }
   }
@@ -153,5 +170,6 @@ pub fn check<A: Adaptor>(
     }),
   })
 
-  Report(requests, lookahead, limits.pulls_per_request)
+  are_finite = sources.all(source => source.size() is not none)
+  Report(requests, lookahead, limits.pulls_per_request, limits.must_end and are_finite)
 }

@@ -79,6 +79,7 @@ internal fn Report.new(
   take requests: List<Request<Out>>,
   lookahead: Size,
   pull_limit: Size,
+  has_to_end: Bool,
 ) -> Report<Out> {
   claim identical(result.requests, old requests) and result.lookahead == lookahead
 
@@ -89,6 +90,7 @@ internal fn Report.new(
       result.findings.has(Finding { request: index, fault }) == has_fault(
         (old requests)[index],
         has_ended(old requests, index),
+        has_to_end and index == (old requests).size - 1,
         lookahead,
         pull_limit,
         fault,
@@ -110,16 +112,23 @@ internal fn Report.new(
   for index, request in requests {
     invariant every finding in findings { finding.request < index }
 
-    faults = request.faults(index > end, lookahead, pull_limit)
+    is_last_chance = has_to_end and index == requests.size - 1
+    faults = request.faults(index > end, is_last_chance, lookahead, pull_limit)
     findings.append(faults.map(fault => Finding { request: index, fault }))
   }
 
   Report { lookahead, requests, findings }
 }
 
-fn Request.faults(self, is_after_end: Bool, lookahead: Size, pull_limit: Size) -> List<Fault> {
+fn Request.faults(
+  self,
+  is_after_end: Bool,
+  is_last_chance: Bool,
+  lookahead: Size,
+  pull_limit: Size,
+) -> List<Fault> {
   claim every fault: Fault {
-    result.has(fault) == has_fault(self, is_after_end, lookahead, pull_limit, fault)
+    result.has(fault) == has_fault(self, is_after_end, is_last_chance, lookahead, pull_limit, fault)
   }
 
   claim if result.is_empty() {
@@ -144,6 +153,7 @@ fn Request.faults(self, is_after_end: Bool, lookahead: Size, pull_limit: Size) -
     if count > 0 { faults.push(:pull_after_end(source, count)) }
   }
 
+  if @answer is :item(_) and is_last_chance and not is_after_end { faults.push(:no_end) }
   faults
 }
 
@@ -156,10 +166,11 @@ internal spec fn has_ended<Out: Owned>(requests: [Request<Out>], index: Int) -> 
   any earlier in 0..min(index, requests.size) { requests[earlier].answer is :done }
 }
 
-// What each fault means.
+// What each fault means. A request is the last chance if the adaptor has to have ended by then.
 internal spec fn has_fault<Out: Owned>(
   request: Request<Out>,
   is_after_end: Bool,
+  is_last_chance: Bool,
   lookahead: Int,
   pull_limit: Int,
   fault: Fault,
@@ -179,7 +190,7 @@ internal spec fn has_fault<Out: Owned>(
     :item_after_end => is_after_end and request.answer is :item(_)
     :false_hint(hint, followed) =>
       hint == request.hint and followed == request.followed and hint.is_false(followed)
-    :no_end => false
+    :no_end => is_last_chance and not is_after_end and request.answer is :item(_)
   }
 }
 

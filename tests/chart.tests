@@ -16,7 +16,8 @@ test "a lazy adaptor's pulls are all marked as needed" {
 }
 
 test "the lookahead that was claimed is told apart from the overread" {
-  report = check(Eager {}, [numbers([5, 6, 7, 8])], lookahead: 2, limits: Limits { requests: 2 })
+  limits = Limits { requests: 2, must_end: false }
+  report = check(Eager {}, [numbers([5, 6, 7, 8])], lookahead: 2, limits: limits)
   expect report.chart() == """
     request  hint       answer  source  read  needed  pulls
           0  0 or more  5            0     5       1  #++!!

@@ -3,7 +3,7 @@
 import laziness { Adaptor, CutOff, Finding, Input, Limits, check }
 import sim
 import tasks
-import ./samples { Eager, Forward, Multiples, counting, numbers }
+import ./samples { Eager, Forward, Multiples, counting, numbers, wide_numbers }
 
 test "each request is charged with its own pulls" {
   report = check(Multiples { of: 2 }, [numbers([1, 2, 4, 5, 7])])
@@ -74,6 +74,13 @@ test "pulling forever on a source that has ended is cut off too" {
   expect check(Stubborn {}, [numbers([1])], limits: Limits { pulls_per_request: 3 }).findings == [
     Finding { request: 1, fault: :cut_off(3) },
     Finding { request: 1, fault: :pull_after_end(0, 3) },
+  ]
+}
+
+test "a run that was cut off isn't also blamed for not ending" {
+  expect check(Stubborn {}, [wide_numbers([1])]).findings == [
+    Finding { request: 1, fault: :cut_off(1000) },
+    Finding { request: 1, fault: :pull_after_end(0, 1000) },
   ]
 }
 

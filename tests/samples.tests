@@ -11,6 +11,8 @@ pub fn counting() -> Source<Int> { Source.endless(position_itself, alternatives)
 
 pub fn wide_numbers(items: [Int]) -> Source<Int> { Source.finite(items, wide_alternatives) }
 
+pub fn wide_counting() -> Source<Int> { Source.endless(position_itself, wide_alternatives) }
+
 fn position_itself(position: Size) -> Int { position }
 
 pub fn needs<Out: Owned>(report: Report<Out>, source: Size = 0) -> List<Size?> {

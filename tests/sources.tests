@@ -1,7 +1,7 @@
 // Adaptors that read several sources.
 
 import laziness { Adaptor, CutOff, Finding, Input, Limits, SizeHint, Source, check }
-import ./samples { Zip, counting, needs, numbers, read_all }
+import ./samples { Zip, counting, needs, numbers, read_all, wide_counting, wide_numbers }
 
 // A zip that stops once its second source says that it's empty. It may first read the rest of the
 // other one, for nothing.
@@ -97,6 +97,7 @@ test "pulls after an end are counted, and blamed on the source that they were ma
     == [
       Finding { request: 0, fault: :pull_after_end(1, 2) },
       Finding { request: 0, fault: :pull_after_end(2, 4) },
+      Finding { request: 0, fault: :no_end },
     ]
 }
 
@@ -144,6 +145,11 @@ test "by default there are 100 more requests than all the finite sources have it
   finite = [numbers([1]), numbers(List.filled(150, 2)).without_hints()]
   expect check(Chain {}, finite).reached_end()
   expect check(Chain {}, finite.list() + [counting(), numbers([3, 4])]).requests.size == 253
+}
+
+test "a chain that goes on into an endless source needn't end" {
+  report = check(Chain {}, [wide_numbers([1, 2]), wide_counting()])
+  expect report.passed() and not report.reached_end()
 }
 
 // Gives all the pairs of a zip in one list. If the first source was the one that ended, it then
