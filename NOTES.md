@@ -21,6 +21,7 @@
 ## Other rules
 - Requests and sources are numbered from 0, in the chart as in the report.
 - An overread is reported on a request that reads on, and not on the later ones that only use up what was read.
+- In the chart, the advice on `:no_end` comes straight after the findings, and before any advice on an overread.
 - The pull that goes over the limit is recorded as refused. Whatever that request then returns is ignored, and its need isn't judged.
 - Several sources share one pull limit.
 - While one source is varied, the others keep all that the adaptor had learned of them by the answer in question: what it read, and the size of each whose hint it asked for. The rest may change, and later requests make no difference. So a plain zip that asks for no hints needs a lookahead of 1 only if it loses an item.

@@ -36,6 +36,11 @@ pub fn draw<Out: Owned + Shown>(report: Report<Out>) -> Text {
   if not legend.is_empty() { text.add("{legend.join("   ")}\n") }
   text.add("\n")
   for finding in report.findings { text.add("{finding}\n") }
+  if report.findings.any(finding => finding.fault is :no_end) {
+    text.add("If it has more to give, raise `requests`. ")
+    text.add("If it needn't end, set `must_end` to false.\n")
+  }
+
   if used.has(:overread) {
     text.add("If the pulls marked ! were needed, give the source an alternative that shows it.\n")
   }

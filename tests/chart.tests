@@ -30,6 +30,30 @@ test "the lookahead that was claimed is told apart from the overread" {
     """
 }
 
+test "an adaptor that hasn't ended is told which limits to change" {
+  expect check(Forward {}, [numbers([5, 6])], limits: Limits { requests: 2 }).chart() == """
+    request  hint       answer  source  read  needed  pulls
+          0  0 or more  5            0     1       1  #
+          1  0 or more  6            0     2       2  #
+    # needed
+
+    Request 1 was the last one allowed, and the adaptor hadn't ended.
+    If it has more to give, raise `requests`. If it needn't end, set `must_end` to false.
+    Failed, with 1 finding. The run stopped before the adaptor's end.
+    """
+}
+
+test "the advice on not ending comes straight after its finding" {
+  chart = check(Eager {}, [numbers([5, 6])], limits: Limits { requests: 1 }).chart()
+  expect chart.lines().last_items(5) == [
+    "Request 0 read 2 more of source 0 than was shown to be needed.",
+    "Request 0 was the last one allowed, and the adaptor hadn't ended.",
+    "If it has more to give, raise `requests`. If it needn't end, set `must_end` to false.",
+    "If the pulls marked ! were needed, give the source an alternative that shows it.",
+    "Failed, with 2 findings. The run stopped before the adaptor's end.",
+  ]
+}
+
 test "a long bar is shortened, and says how long it was" {
   expect check(Eager {}, [counting()]).chart() == """
     request  hint       answer     source  read  needed  pulls
