@@ -1,17 +1,19 @@
 // Answers that depend on input that was never pulled.
 
 import laziness { Adaptor, CutOff, Finding, Input, Limits, check }
-import ./samples { numbers }
+import ./samples { numbers, wide_numbers }
 
 const no_more_requests = Limits { requests_after_end: 0 }
 
 // Marks the last item. It looks ahead by the size hint, and not by a pull.
-data MarkLast {}
+data MarkLast { is_done: Bool = false }
 
 MarkLast is Adaptor {
   fn next(edit self, edit input: Input<Int>) -> (Int, Bool)? fails CutOff {
-    item = try input.pull()
-    (item, input.size_hint().at_most == 0)
+    if @is_done { return none }
+    item = input.pull()
+    @is_done = item is none
+    (try item, input.size_hint().at_most == 0)
   }
 }
 
@@ -20,6 +22,11 @@ test "an answer that was taken from a hint depends on unread input" {
     Finding { request: 0, fault: :depends_on_unread(0) },
     Finding { request: 1, fault: :depends_on_unread(0) },
   ]
+}
+
+test "a source is made longer by one item, even if the limits ask for none" {
+  expect check(MarkLast {}, [wide_numbers([5])], limits: Limits { varied_items: 0 }).findings
+    == [Finding { request: 0, fault: :depends_on_unread(0) }]
 }
 
 // Drops the last item of its second source, which it finds by the hint.
