@@ -3,7 +3,7 @@
 import laziness { Adaptor, CutOff, Finding, Input, Limits, check }
 import sim
 import tasks
-import ./samples { Eager, Forward, Multiples, counting, numbers, wide_numbers }
+import ./samples { Eager, Forward, Multiples, counting, numbers, wide_counting, wide_numbers }
 
 test "each request is charged with its own pulls" {
   report = check(Multiples { of: 2 }, [numbers([1, 2, 4, 5, 7])])
@@ -105,6 +105,32 @@ UntilZero is Adaptor {
 test "an item after the adaptor's own end is reported" {
   expect check(UntilZero {}, [numbers([1, 0, 0, 2, 3])]).findings
     == [Finding { request: 3, fault: :item_after_end }]
+}
+
+// Makes this many pulls for each request, and catches every cut-off.
+data Persistent { pulls: Size }
+
+Persistent is Adaptor {
+  fn next(edit self, edit input: Input<Int>) -> Int? fails CutOff {
+    for _ in 0..@pulls {
+      _ = input.pull() catch _ { continue }
+    }
+
+    0
+  }
+}
+
+test "an adaptor that catches fewer than 10,000 cut-offs in a request is reported" {
+  expect check(Persistent { pulls: 1000 + each(5000, 9999) }, [wide_counting()]).findings
+    == [Finding { request: 0, fault: :cut_off(1000) }]
+}
+
+test "an adaptor that pulls again after catching 10,000 cut-offs causes a panic" {
+  sim.allow_panics(1)
+  adaptor = Persistent { pulls: 1000 + 10_001 }
+  expect tasks.isolated(() => check(adaptor, [wide_counting()]).passed()) fails tasks.StopReport {
+    ..,
+  }
 }
 
 // Tries again whenever a pull fails.
