@@ -192,6 +192,23 @@ test "a pull stays needed if a later request asks for the other source's hint" {
   expect check(LateCuriousZip {}, [numbers([1]), numbers([2])]).findings == []
 }
 
+// Gives one output. That's 0 if its first source has an item, and otherwise the least that the
+// second promises.
+data HintIfEmpty { is_done: Bool = false }
+
+HintIfEmpty is Adaptor {
+  fn next(edit self, edit input: Input<Int>) -> Int? fails CutOff {
+    if replace(edit @is_done, true) { return none }
+    if input.pull(0) is none { input.size_hint(1).at_least } else { 0 }
+  }
+}
+
+test "a source whose hint hadn't been asked for may change its size while another is varied" {
+  report = check(HintIfEmpty {}, [wide_numbers([1]), wide_numbers([])])
+  expect report.findings == []
+  expect report.requests[0].demands[0].needed == 1
+}
+
 // Gives as many items of its second source as the first says, or one if that has ended.
 data SizedChunks {}
 
