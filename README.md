@@ -90,7 +90,7 @@ Pass `limits: Limits { … }` to change these.
 
 A lazy adaptor that holds only a few items takes under a second on 100,000, and one with a buffer of 64 takes about three. For one that overreads its whole source, remembers all that it has seen, or calls `input.size_hint()` in `next`, the time grows with the square of the source's length, so keep that to a few thousand.
 
-A pull is the only place where an adaptor can be stopped, so one that loops without pulling hangs the check. One that catches `CutOff` is still reported, but if it does so 10,000 times in a request, the check panics. A panic in the adaptor ends the check too.
+A pull is the only place where an adaptor can be stopped, so one that loops without pulling hangs the check. One that catches `CutOff` is still reported, but if it does so 10,000 times in a request and pulls again, the check panics. A panic in the adaptor ends the check too.
 
 ## What's proved
 These are proved of `check`, for any number of sources, finite or endless.
@@ -111,6 +111,6 @@ The proofs are about checks that return, with `Int` items and outputs. They're m
 - That a `Source` holds the items that you gave it, that each recorded answer is what `next` returned, and that varied runs have the same limits.
 - The order of the findings, other types of item, outputs with a NaN, the chart and the speed.
 
-The reports on 12,000 made-up adaptors are compared with a plain model, which starts every run from the top and tries every short continuation of the input. They have one to three sources, which may be endless or give no hints. On 9,000 more, stopping the run early changes no need or dependence.
+The reports on 12,000 made-up adaptors are compared with a plain model, which starts every run from the top and tries every short continuation of the input. They have one to three sources, which may be endless or give no hints, and each is checked with `must_end` true and false. On 9,000 more, stopping the run early changes no need or dependence.
 
 A pull on a source that doesn't exist, or a source with no alternatives, is checked at run time and causes a panic.
