@@ -26,6 +26,11 @@ fn main() {
   if not lazy.passed() or not lazy.reached_end() { panic("the lazy adaptor didn't pass") }
   if lazy.chart().lines().size < 100_000 { panic("the chart is missing some requests") }
 
+  stopped = check(Buffered { room: 2 }, [numbers(100_000)], 1, Limits { requests: 100_000 })
+  if stopped.findings != [Finding { request: 99_999, fault: :no_end }] {
+    panic("the run that stopped one request short wasn't reported")
+  }
+
   eager = check(Buffered { room: 1 << 40 }, [numbers(1000)])
   if eager.findings != [Finding { request: 0, fault: :overread(0, 1000) }] {
     panic("the eager adaptor's overread wasn't found")
