@@ -1,7 +1,7 @@
 # Notes
 
 ## Open questions about the spec
-- **With `varied_items` at 0, should the other sources be made longer by one item too?** Today only the source that's being varied is. So with that limit a correct zip of [1] and [2] is blamed for an overread, which a `varied_items` of 1 clears.
+None.
 
 ## Rules that must always hold
 1. Each pull is charged to exactly one output request.
@@ -12,6 +12,9 @@
 6. An adaptor is only said to depend on unread input if two runs show it.
 7. If no source is endless and at least one request is made, a report only passes if the adaptor said that it was done, unless `must_end` is false.
 8. An adaptor that said that it was done is never reported for not ending.
+9. A sweep passes only if a check passes on every one of its trials, and so on the sources as they were given.
+10. A sweep that fails gives the first failing trial in its order, and checking those sources again gives the same report.
+11. A source's own hints are always honest, whether or not they're loose or it's varied.
 
 ## Other rules
 - Lookahead is the input that has been read, less the input that the answers so far needed. The need is found by varying the input, so a filter that skips ten items has no lookahead.
@@ -26,7 +29,11 @@
 - In the chart, the advice on `:no_end` comes straight after the findings, and before any advice on an overread.
 - The pull that goes over the limit is recorded as refused. Whatever that request then returns is ignored, and its need isn't judged.
 - Several sources share one pull limit.
-- While one source is varied, the others keep all that the adaptor had learned of them by the answer in question: what it read, and the size of each whose hint it asked for. The rest may change, and later requests make no difference. So a plain zip that asks for no hints needs a lookahead of 1 only if it loses an item.
+- While one source is varied, the others keep all that the adaptor had learned of them by the answer in question: what it read, and the hints of each whose hint it asked for. An exact hint settles the size, and a loose one leaves any size that it allows. The rest may change, and later requests make no difference. So a plain zip that asks for no hints needs a lookahead of 1 only if it loses an item.
 - A varied run that is cut off shows neither a need nor a dependence. So an adaptor that would pull forever on an ended source can be blamed for an overread on an endless one.
 - Using a source's hint to skip a pull isn't a dependence on unread input, as long as one of the two runs reads the part where their sources differ.
-- The source that's being varied is made longer by at least one item, even if `varied_items` is 0.
+- The source that's being varied is made longer by at least one item, even if `varied_items` is 0. With that limit the other sources are tried both ending where they had been read to, and going on for one more item.
+- The source that's being varied has loose hints for its new size, if it had loose hints. Dependence is looked for at the same sizes as with exact hints.
+- Of `with_loose_hints()` and `without_hints()`, the last one called decides. Neither changes an endless source.
+- If `requests` isn't set, each trial of a sweep works it out from its own sources.
+- A sweep's count of trials includes the one that failed. Its chart writes large counts with commas, as in "Passed 9,261 trials."
