@@ -105,25 +105,46 @@ fn Experiment.first_to_need(
     if first <= from { return from }
 
     // The answers may only have stayed the same because of what the other sources happened to hold.
-    var next_to_try = from
-    for request in @requests_that_stray(start, sources, source, first) {
-      if request < next_to_try { continue }
-      imagined = with_source(@lookalikes(request), source, varied)
-      change = @first_change(start, imagined, first) else break
-      if change.request <= request {
-        first = request
-        break
-      }
-
-      // The adaptor may have told these lookalikes from the real sources by then, so this change
-      // proves nothing. But it says which request is worth trying next.
-      next_to_try = change.request
+    strays = @requests_that_stray(start, sources, source, first).filter(request => request >= from)
+    for tail_size in @tail_sizes() {
+      first = @first_among_lookalikes(start, source, varied, strays, tail_size, first)
     }
 
     if first == from { break }
   }
 
   first
+}
+
+// How many items a lookalike goes on for. If the limits ask for none, one is tried as well.
+fn Experiment.tail_sizes(self) -> List<Size> {
+  if @limits.varied_items == 0 { [0, 1] } else { [@limits.varied_items] }
+}
+
+// The first of these requests before `to` by which a varied source has changed an answer among
+// lookalikes of the others, or `to` if there's none.
+fn Experiment.first_among_lookalikes(
+  self,
+  start: Run<A>,
+  source: Size,
+  varied: Source<A.In>,
+  requests: [Size],
+  tail_size: Size,
+  to: Size,
+) -> Size {
+  var next_to_try = 0
+  for request in requests {
+    if request < next_to_try or request >= to { continue }
+    imagined = with_source(@lookalikes(request, tail_size), source, varied)
+    change = @first_change(start, imagined, to) else break
+    if change.request <= request { return request }
+
+    // The adaptor may have told these lookalikes from the real sources by then, so this change
+    // proves nothing. But it says which request is worth trying next.
+    next_to_try = change.request
+  }
+
+  to
 }
 
 // Which of the first `count` requests a varied run might answer otherwise among lookalikes. Those
@@ -155,13 +176,13 @@ fn Experiment.requests_that_stray(
 // Without them, a zip of two equal lengths would seem to have had no need to look for the end of
 // the first, though it couldn't have known that the other had ended too. If it could tell them
 // apart, a changed answer might be their doing and prove nothing.
-fn Experiment.lookalikes(self, request: Size) -> List<Source<A.In>> {
+fn Experiment.lookalikes(self, request: Size, tail_size: Size) -> List<Source<A.In>> {
   claim result.size == @sources.size
   claim every index, source in result { @is_lookalike(source, index, request) }
 
   step = @steps[request]
   List.filled_by(@sources.size, index => {
-    @sources[index].lookalike(step.read[index], step.hints_seen.has(index), @limits.varied_items)
+    @sources[index].lookalike(step.read[index], step.hints_seen.has(index), tail_size)
   })
 }
 

@@ -224,3 +224,23 @@ test "a need is found even if showing it takes more of an endless source than th
   limits = Limits { requests: 1, pulls_per_request: 1 }
   expect check(SizedChunks {}, [Source.finite([1], [2]), counting()], 0, limits).passed()
 }
+
+test "the other sources may be one item longer, even if the limits ask for none" {
+  sources = [wide_numbers([1]), wide_numbers([2])]
+  expect check(Zip {}, sources, limits: Limits { varied_items: 0 }).findings == []
+}
+
+// Gives one output, which says whether either of its sources has an item.
+data HasAny { is_done: Bool = false }
+
+HasAny is Adaptor {
+  fn next(edit self, edit input: Input<Int>) -> Bool? fails CutOff {
+    if replace(edit @is_done, true) { return none }
+    input.pull(0) is not none or input.pull(1) is not none
+  }
+}
+
+test "if the limits ask for no more items, the other sources may also end where they were read to" {
+  sources = [wide_numbers([1]), wide_numbers([2])]
+  expect check(HasAny {}, sources, limits: Limits { varied_items: 0 }).findings == []
+}
