@@ -200,7 +200,8 @@ pub fn Experiment.dependent_requests(self, source: Size) -> Set<Size> {
 
   answered = @answered()
   var dependent = Set<Size>(), start = Run(@adaptor, @sources, @limits)
-  real_size = @sources[source].size_hint(0).at_most else return dependent
+  real_size = @sources[source].size() else return dependent
+  if not @sources[source].gives_hints() { return dependent }
   if not answered.any(step => step.hints_seen.has(source)) { return dependent }
 
   // The first `count` requests read only what the real source shares with the resized one.

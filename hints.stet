@@ -13,6 +13,12 @@ SizeHint is Shown {
   }
 }
 
+// What a source says about the items that it has left.
+pub type HintKind =
+  | exact   // Just how many there are.
+  | loose   // From one fewer, but never less than 0, to one more.
+  | absent  // Nothing.
+
 // How many items really followed a hint. It's only a lower bound if the run stopped before the end.
 pub type Followed = exactly(Size) | at_least(Size)
 

@@ -21,6 +21,7 @@ pub type SizeHint = hints.SizeHint
 
 // What you check it on.
 pub type Source<Item: Owned + Copy> = source.Source<Item>
+pub type HintKind = hints.HintKind
 pub type Limits = run.Limits
 
 // What you get back.

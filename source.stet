@@ -1,7 +1,7 @@
 // Describes the input that an adaptor is checked on, and the ways to vary it. A Source never
 // changes as it's read, so each run can start again from the same one.
 
-import ./hints { SizeHint }
+import ./hints { HintKind, SizeHint }
 
 type Items<Item: Owned> = listed(List<Item>) | endless(fn(Size) -> Item)
 
@@ -20,11 +20,11 @@ type Variation<Item: Owned> { position: Size, change: Change<Item> }
 pub type Source<Item: Owned + Copy> {
   items: Frozen<Items<Item>>,
   alternatives: Frozen<List<Item>>,
-  gives_hints: Bool = true,
+  hint_kind: HintKind = :exact,
   variation: Variation<Item>? = none,
 }
   // An endless source has no size to give, so making it finite doesn't change its hints.
-  claim @items.value is :listed(_) or not @gives_hints
+  claim @items.value is :listed(_) or @hint_kind is :absent
 
   // A variation leaves no position without an item.
   claim not @alternatives.value.is_empty()
@@ -55,26 +55,46 @@ pub fn Source.endless(
   Source {
     items: Frozen.of(:endless(item_at)),
     alternatives: Frozen.of(alternatives),
-    gives_hints: false,
+    hint_kind: :absent,
   }
 }
 
 // The same source, with size hints that promise nothing, as a stream's do.
-pub fn Source.without_hints(self) -> Source<Item> { Source { ..self, gives_hints: false } }
+pub fn Source.without_hints(self) -> Source<Item> { @with_hints(:absent) }
+
+// The same source, with size hints that run from one item fewer than it has left to one more. An
+// endless source still promises nothing.
+pub fn Source.with_loose_hints(self) -> Source<Item> { @with_hints(:loose) }
+
+fn Source.with_hints(self, hint_kind: HintKind) -> Source<Item> {
+  if @items.value is :endless(_) { self } else { Source { ..self, hint_kind } }
+}
+
+internal fn Source.gives_hints(self) -> Bool { @hint_kind is not :absent }
 
 // What the source says about its size once this many positions have been read.
 internal fn Source.size_hint(self, read: Size) -> SizeHint {
-  // A source's own hints are honest, and exact if it gives any.
-  claim if @gives_hints and @size() is some(size) {
-    result.at_least == max(size - read, 0) and result.at_most == result.at_least
+  // A source's own hints are honest.
+  claim if @size() is some(size) {
+    result.allows(max(size - read, 0))
+  } else {
+    result.at_most is none
+  }
+
+  // They're exact, or one out on each side, or they promise nothing.
+  claim if @hint_kind is not :absent and @size() is some(size) {
+    (left, margin) = (max(size - read, 0), if @hint_kind is :loose { 1 } else { 0 })
+    result.at_least == max(left - margin, 0) and result.at_most == left + margin
   } else {
     result.at_least == 0 and result.at_most is none
   }
 
-  if @gives_hints and @size() is some(size) {
-    SizeHint.exactly(max(size - read, 0))
-  } else {
-    SizeHint {}
+  size = @size() else return SizeHint {}
+  left = max(size - read, 0)
+  match @hint_kind {
+    :exact => SizeHint.exactly(left)
+    :loose => SizeHint { at_least: max(left - 1, 0), at_most: left + 1 }
+    :absent => SizeHint {}
   }
 }
 
@@ -154,7 +174,7 @@ internal fn Source.lookalike(
   claim if is_hint_seen { result.hints_like(self) }
 
   if not @reaches(read) { return self }
-  left = if is_hint_seen and @gives_hints and @size() is some(size) {
+  left = if is_hint_seen and @gives_hints() and @size() is some(size) {
     size - read
   } else {
     tail_size
@@ -190,7 +210,7 @@ internal spec fn Source.length(self) -> Int? {
 
 // Whether two sources can only be told apart by what they hold past their first `count` positions.
 internal spec fn Source.starts_like(self, other: Source<Item>, count: Size) -> Bool {
-  @gives_hints == other.gives_hints and every position in 0..count {
+  @hint_kind == other.hint_kind and every position in 0..count {
     @has_item(position) == other.has_item(position)
       and if @has_item(position) { identical(@item(position), other.item(position)) }
   }

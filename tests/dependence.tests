@@ -114,3 +114,10 @@ test "a source is made longer than it was, however little of it was read" {
     == [Finding { request: 0, fault: :depends_on_unread(0) }]
   expect check(IsLong {}, [source], limits: Limits { varied_items: 99 }).passed()
 }
+
+test "a source with loose hints is tried at the same sizes, with loose hints for each" {
+  source = numbers(List.filled(150, 5)).with_loose_hints()
+  expect check(IsLong {}, [source], limits: Limits { varied_items: 101 }).findings
+    == [Finding { request: 0, fault: :depends_on_unread(0) }]
+  expect check(IsLong {}, [source], limits: Limits { varied_items: 100 }).passed()
+}

@@ -1,7 +1,7 @@
 // Size hints, set against the items that followed them.
 
 import laziness { Adaptor, CutOff, Finding, Input, Limits, Report, SizeHint, Source, check }
-import ./samples { Multiples, counting, numbers }
+import ./samples { Identity, Multiples, counting, numbers, wide_numbers }
 
 // Keeps the multiples of a number, and always gives the same hint.
 data Promising { hint: SizeHint, multiples: Multiples = Multiples { of: 1 } }
@@ -36,6 +36,24 @@ test "each hint is set against the items that followed it" {
 test "a source can keep its size to itself" {
   report = check(Boastful {}, [numbers([1, 2, 4]).without_hints()])
   expect report.passed() and report.requests.all(request => request.hint == SizeHint {})
+}
+
+test "a loose hint is one out on each side, and never below 0" {
+  report = check(Identity {}, [wide_numbers([1, 2, 3]).with_loose_hints()])
+  expect report.passed()
+  expect report.requests.map(request => "{request.hint}")
+    == ["2 to 4", "1 to 3", "0 to 2", "0 to 1", "0 to 1", "0 to 1"]
+}
+
+fn first_hint(source: Source<Int>) -> Text { "{check(Identity {}, [source]).requests[0].hint}" }
+
+test "the last kind of hints that a finite source was given decides" {
+  expect first_hint(numbers([1, 2]).without_hints().with_loose_hints()) == "1 to 3"
+  expect first_hint(numbers([1, 2]).with_loose_hints().without_hints()) == "0 or more"
+}
+
+test "an endless source can't be given loose hints" {
+  expect first_hint(counting().with_loose_hints()) == "0 or more"
 }
 
 test "hints are checked at the end and after it" {

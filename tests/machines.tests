@@ -1,6 +1,6 @@
 // Made-up adaptors, as small state machines over bits, and made-up sources to run them on.
 
-import laziness { Adaptor, CutOff, Input, SizeHint, Source }
+import laziness { Adaptor, CutOff, HintKind, Input, SizeHint, Source }
 import random
 
 pub const longest_input = 4
@@ -85,7 +85,7 @@ pub fn random_machine(edit rng: random.Rng, sources: Size) -> Machine {
 }
 
 // A source as plain data. If it's endless, its items are followed by bits that alternate.
-pub data Tape { items: List<Int>, is_endless: Bool = false, gives_hints: Bool = true }
+pub data Tape { items: List<Int>, is_endless: Bool = false, hints: HintKind = :exact }
 
 pub fn Tape.get(self, position: Int) -> Int? {
   @items.get(position) else if @is_endless { some(position % 2) } else { none }
@@ -94,7 +94,11 @@ pub fn Tape.get(self, position: Int) -> Int? {
 pub fn Tape.source(self) -> Source<Int> {
   if @is_endless { return Source.endless(endless_item(_, self), [0, 1]) }
   finite = Source.finite(@items, [0, 1])
-  if @gives_hints { finite } else { finite.without_hints() }
+  match @hints {
+    :exact => finite
+    :loose => finite.with_loose_hints()
+    :absent => finite.without_hints()
+  }
 }
 
 fn endless_item(position: Size, tape: Tape) -> Int { tape.get(position) else panic("it ended") }
@@ -102,8 +106,8 @@ fn endless_item(position: Size, tape: Tape) -> Int { tape.get(position) else pan
 pub fn random_tape(edit rng: random.Rng) -> Tape {
   items = List<Int>.filled_by(rng.below(longest_input + 1), _ => rng.below(2))
   match rng.below(4) {
-    0 => Tape { items, is_endless: true, gives_hints: false }
-    1 => Tape { items, gives_hints: false }
+    0 => Tape { items, is_endless: true, hints: :absent }
+    1 => Tape { items, hints: :absent }
     else => Tape { items }
   }
 }

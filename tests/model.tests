@@ -1,7 +1,9 @@
 // Compares the reports on made-up adaptors with a plain model. The model shares no code with the
 // package. It always starts from the top, and tries every way that the input could have gone on.
 
-import laziness { Answer, Demand, Fault, Finding, Followed, Limits, Pull, SizeHint, check }
+import laziness {
+  Answer, Demand, Fault, Finding, Followed, HintKind, Limits, Pull, SizeHint, check,
+}
 import random
 import ./machines { Machine, Tape, bit_lists, longest_input, random_machine, random_tape }
 
@@ -28,7 +30,11 @@ data Turn {
 
 fn Tape.hint(self, read: Int) -> SizeHint {
   left = max(@items.size - read, 0)
-  if @gives_hints { SizeHint { at_least: left, at_most: left } } else { SizeHint {} }
+  match @hints {
+    :exact => SizeHint { at_least: left, at_most: left }
+    :loose => SizeHint { at_least: if left == 0 { 0 } else { left - 1 }, at_most: left + 1 }
+    :absent => SizeHint {}
+  }
 }
 
 fn take_turn(edit machine: Machine, tapes: [Tape], read: [Int]) -> Turn {
@@ -98,7 +104,7 @@ fn Tape.first_items(self, count: Int) -> List<Int> {
 fn Tape.reaches(self, position: Int) -> Bool { @is_endless or position <= @items.size }
 
 fn Tape.continued(self, position: Int, tail: [Int]) -> Tape {
-  Tape { items: @first_items(position) + tail, gives_hints: @gives_hints }
+  Tape { items: @first_items(position) + tail, hints: @hints }
 }
 
 // What README.md promises to try. The source ends, has one item changed, or goes on with one item.
@@ -260,9 +266,10 @@ fn expect_same_as_model(machine: Machine, tapes: [Tape], lookahead: Size, must_e
 }
 
 test "the reports on one finite source agree with the model" {
+  hints = each(HintKind.exact, HintKind.loose)
   var rng = random.new(each(0..10))
   for _ in 0..300 {
-    tape = Tape { items: bit_lists[rng.below(bit_lists.size)] }
+    tape = Tape { items: bit_lists[rng.below(bit_lists.size)], hints }
     (machine, lookahead) = (random_machine(edit rng, 1), rng.below(3))
     for must_end in [true, false] { expect_same_as_model(machine, [tape], lookahead, must_end) }
   }

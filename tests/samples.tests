@@ -60,6 +60,14 @@ pub Forward is Adaptor {
   fn next(edit self, edit input: Input<Int>) -> Int? fails CutOff { input.pull() }
 }
 
+// Gives its input unchanged, and passes its source's hint on. It has no faults.
+pub data Identity { all: Multiples = Multiples { of: 1 } }
+
+pub Identity is Adaptor {
+  fn next(edit self, edit input: Input<Int>) -> Int? fails CutOff { @all.next(edit input) }
+  fn size_hint(self, sources: [SizeHint]) -> SizeHint { sources[0] }
+}
+
 // Pairs the items of two sources.
 pub data Zip { is_done: Bool = false }
 
