@@ -1,5 +1,6 @@
 // Runs an adaptor again on varied input, to find out what its answers depend on.
 
+import ./ledger { Pull }
 import ./run { Adaptor, Answer, Limits, Run, Step, is_faithful, only_learns, record }
 import ./source { Source }
 
@@ -110,6 +111,12 @@ fn Experiment.first_to_need(
       first = @first_among_lookalikes(start, source, varied, strays, tail_size, first)
     }
 
+    // A loose hint doesn't settle a size, whether the items are the real ones or a lookalike's.
+    for request in strays {
+      if request >= first { break }
+      if @changes_at_other_sizes(start, source, varied, request) { first = request }
+    }
+
     if first == from { break }
   }
 
@@ -145,6 +152,80 @@ fn Experiment.first_among_lookalikes(
   }
 
   to
+}
+
+// Whether a varied source changes an answer by a request, if the others whose loose hints had been
+// asked for have any sizes that those allow.
+fn Experiment.changes_at_other_sizes(
+  self,
+  start: Run<A>,
+  source: Size,
+  varied: Source<A.In>,
+  request: Size,
+) -> Bool {
+  step = @steps[request]
+  unsettled = step.hints_seen.filter(index => {
+    index != source
+      and @sources[index].has_loose_hints()
+      and @sources[index].reaches(step.read[index])
+  })
+
+  choices = unsettled.map(index => @sources[index].alternative_count()).max() else return false
+  for others in [@sources].list()
+      + @tail_sizes().map(tail_size => @lookalikes(request, tail_size)) {
+    sources = with_source(others, source, varied)
+    for choice in 0..choices {
+      if @changes_when_stretched(start, sources, unsettled, choice, request) { return true }
+    }
+  }
+
+  false
+}
+
+// Tries some sources at every combination of sizes that a run could tell apart. They start at their
+// longest, and each item that a run gets where one might have ended leads to a run in which it did.
+fn Experiment.changes_when_stretched(
+  self,
+  start: Run<A>,
+  sources: [Source<A.In>],
+  unsettled: [Size],
+  choice: Size,
+  request: Size,
+) -> Bool {
+  var longest = copy sources
+  for index in unsettled {
+    if sources[index].size() is some(size)
+        and sources[index].stretched(size + 1, choice) is some(longer) {
+      longest[index] = longer
+    }
+  }
+
+  // Each run comes with how many of its first pulls have already been tried both ways.
+  var waiting: List<(List<Source<A.In>>, Size)> = [(longest, 0)]
+  while waiting.pop() is some((stretched, tried)) {
+    if @first_change(start, stretched, request + 1) is not none { return true }
+    for at, pull in pulls_made(start, stretched, request + 1) {
+      :item(position) = pull.outcome else continue
+      is_unread = position >= @steps[request].read[pull.source]
+      if at < tried or not is_unread or not unsettled.has(pull.source) { continue }
+      shorter = sources[pull.source].stretched(position, choice) else continue
+      waiting.push((with_source(stretched, pull.source, shorter), at + 1))
+    }
+  }
+
+  false
+}
+
+// The pulls of a varied run, until it has made `count` requests or been cut off.
+fn pulls_made<A: Adaptor>(start: Run<A>, sources: [Source<A.In>], count: Size) -> List<Pull> {
+  var run = start.fork(sources), pulls = List<Pull>()
+  while run.requests_made < count {
+    step = run.request()
+    pulls.extend(step.pulls)
+    if step.answer is :cut_off { break }
+  }
+
+  pulls
 }
 
 // Which of the first `count` requests a varied run might answer otherwise among lookalikes. Those

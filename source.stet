@@ -16,12 +16,16 @@ type Change<Item: Owned> =
 
 type Variation<Item: Owned> { position: Size, change: Change<Item> }
 
+// A size other than the one that a source's loose hints go by. If it's longer, `last` is added.
+type Stretch<Item: Owned> { size: Size, last: Item }
+
 // One sequence of input.
 pub type Source<Item: Owned + Copy> {
   items: Frozen<Items<Item>>,
   alternatives: Frozen<List<Item>>,
   hint_kind: HintKind = :exact,
   variation: Variation<Item>? = none,
+  stretch: Stretch<Item>? = none,
 }
   // An endless source has no size to give, so making it finite doesn't change its hints.
   claim @items.value is :listed(_) or @hint_kind is :absent
@@ -31,6 +35,11 @@ pub type Source<Item: Owned + Copy> {
   claim if @variation is some(varied) {
     (@items.value is not :listed(items) or varied.position <= items.size)
       and (varied.change is not :repeat(pattern, _) or not pattern.is_empty())
+  }
+
+  // A source is only stretched as far as loose hints allow.
+  claim if @stretch is some(stretch) {
+    @unstretched_length() is some(size) and size - 1 <= stretch.size <= size + 1
   }
 
 // A source that gives these items, and then ends. Its size hints are exact.
@@ -70,6 +79,8 @@ fn Source.with_hints(self, hint_kind: HintKind) -> Source<Item> {
   if @items.value is :endless(_) { self } else { Source { ..self, hint_kind } }
 }
 
+internal fn Source.has_loose_hints(self) -> Bool { @hint_kind is :loose }
+
 internal fn Source.gives_hints(self) -> Bool { @hint_kind is not :absent }
 
 // What the source says about its size once this many positions have been read.
@@ -82,25 +93,32 @@ internal fn Source.size_hint(self, read: Size) -> SizeHint {
   }
 
   // They're exact, or one out on each side, or they promise nothing.
-  claim if @hint_kind is not :absent and @size() is some(size) {
-    (left, margin) = (max(size - read, 0), if @hint_kind is :loose { 1 } else { 0 })
-    result.at_least == max(left - margin, 0) and result.at_most == left + margin
+  claim if @hint_kind is :exact and @size() is some(size) {
+    result.at_least == max(size - read, 0) and result.at_most == result.at_least
+  } else if @hint_kind is :loose and @unstretched_size() is some(size) {
+    result.at_least == max(size - read - 1, 0) and result.at_most == max(size - read, 0) + 1
   } else {
     result.at_least == 0 and result.at_most is none
   }
 
-  size = @size() else return SizeHint {}
-  left = max(size - read, 0)
-  match @hint_kind {
-    :exact => SizeHint.exactly(left)
-    :loose => SizeHint { at_least: max(left - 1, 0), at_most: left + 1 }
-    :absent => SizeHint {}
+  if @hint_kind is :exact and @size() is some(size) { return SizeHint.exactly(max(size - read, 0)) }
+  if @hint_kind is :loose and @unstretched_size() is some(size) {
+    left = max(size - read, 0)
+    return SizeHint { at_least: max(left - 1, 0), at_most: left + 1 }
   }
+
+  SizeHint {}
 }
 
 // The number of items, or none if the source is endless.
 internal fn Source.size(self) -> Size? {
   claim result == @length()
+
+  if @stretch is some(stretch) { stretch.size } else { @unstretched_size() }
+}
+
+fn Source.unstretched_size(self) -> Size? {
+  claim result == @unstretched_length()
 
   Variation { position, change } = @variation else return @original_size()
   match change {
@@ -111,6 +129,7 @@ internal fn Source.size(self) -> Size? {
 }
 
 internal fn Source.item(self, position: Size) -> Item {
+  if @stretch is some(stretch) and @unstretched_size() == position { return stretch.last }
   if @variation is some(variation) and position >= variation.position {
     offset = position - variation.position
     if variation.change is :replace(item) and offset == 0 { return item }
@@ -163,7 +182,7 @@ internal fn Source.resized(self, size: Size) -> Source<Item> {
 }
 
 // A source that agrees with all that an adaptor has learned about this one, and goes on with other
-// items. A hint gives away the size, so that only changes if no hint was seen.
+// items. Its size only changes if no hint was seen, since the hints go by that.
 internal fn Source.lookalike(
   self,
   read: Size,
@@ -183,13 +202,29 @@ internal fn Source.lookalike(
   @changed(read, :repeat(@mix(read, tail_size), left))
 }
 
+// This source at another size, with the hints that it has now, or none if they don't leave that
+// open. If that adds an item, it's the alternative that `choice` picks.
+internal fn Source.stretched(self, size: Size, choice: Size) -> Source<Item>? {
+  require @stretch is none
+
+  claim if result is some(other) {
+    other.hints_like(self) and @size() is some(own) and other.starts_like(self, min(size, own))
+  }
+
+  own = try @size()
+  if @hint_kind is not :loose or (size - own).abs() > 1 { return none }
+  Source { ..self, stretch: Stretch { size, last: @alternatives[choice % @alternatives.size] } }
+}
+
+internal fn Source.alternative_count(self) -> Size { @alternatives.size }
+
 // The alternatives, and then up to `limit` of this source's first items from before a position.
 fn Source.mix(self, position: Size, limit: Size) -> List<Item> {
   @alternatives.value + List.filled_by(min(position, limit), index => @item(index))
 }
 
 fn Source.changed(self, position: Size, take change: Change<Item>) -> Source<Item> {
-  require @variation is none and @reaches(position)
+  require @variation is none and @stretch is none and @reaches(position)
   proved require change is not :repeat(pattern, _) or not pattern.is_empty()
 
   claim result.starts_like(self, position)
@@ -199,6 +234,10 @@ fn Source.changed(self, position: Size, take change: Change<Item>) -> Source<Ite
 
 // What `size` gives, with no limit on the number.
 internal spec fn Source.length(self) -> Int? {
+  if @stretch is some(stretch) { stretch.size } else { @unstretched_length() }
+}
+
+spec fn Source.unstretched_length(self) -> Int? {
   listed: Int? = if @items.value is :listed(items) { items.size } else { none }
   varied = @variation else return listed
   match varied.change {

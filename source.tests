@@ -33,3 +33,11 @@ test "a lookalike keeps what was read, and the size if a hint gave that away" {
   expect source.without_hints().lookalike(1, true, 4).all_items() == [1, 9, 1, 9, 1]
   expect source.lookalike(4, false, 4).all_items() == [1, 2, 3]
 }
+
+test "a source with loose hints keeps them at each size that they allow" {
+  source = Source.finite([1, 2, 3], [8, 9]).with_loose_hints()
+  stretched = List.filled_by(7, size => source.stretched(size, 1)).filter_map(each => each)
+  expect stretched.map(each => each.all_items()) == [[1, 2], [1, 2, 3], [1, 2, 3, 9]]
+  read = each(0..=5)
+  expect stretched.all(each => each.size_hint(read) == source.size_hint(read))
+}

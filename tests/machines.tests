@@ -84,8 +84,24 @@ pub fn random_machine(edit rng: random.Rng, sources: Size) -> Machine {
   Machine { actions, promises: rng.below(sources) }
 }
 
+// The same machine, which begins by asking for each source's hint and ignoring it.
+pub fn Machine.asking_for_hints(self, sources: Size) -> Machine {
+  peeks = List<Action>.filled_by(sources, source => {
+    then = if source + 1 < sources { @actions.size + source + 1 } else { @state }
+    :peek(source, 0, then, then)
+  })
+
+  Machine { ..self, actions: @actions + peeks, state: @actions.size }
+}
+
 // A source as plain data. If it's endless, its items are followed by bits that alternate.
-pub data Tape { items: List<Int>, is_endless: Bool = false, hints: HintKind = :exact }
+pub data Tape {
+  items: List<Int>,
+  is_endless: Bool = false,
+  hints: HintKind = :exact,
+  // The size that its hints go by, if the model has changed its own and kept them.
+  hinted_size: Int? = none,
+}
 
 pub fn Tape.get(self, position: Int) -> Int? {
   @items.get(position) else if @is_endless { some(position % 2) } else { none }
@@ -112,7 +128,14 @@ pub fn random_tape(edit rng: random.Rng) -> Tape {
   }
 }
 
+// Most finite ones have loose hints.
+pub fn random_loose_tape(edit rng: random.Rng) -> Tape {
+  tape = random_tape(edit rng)
+  if tape.is_endless or rng.below(4) == 0 { tape } else { Tape { ..tape, hints: :loose } }
+}
+
 pub const bit_lists = bit_lists_up_to(longest_input)
+pub const longer_bit_lists = bit_lists_up_to(longest_input + 1)
 
 fn bit_lists_up_to(longest: Int) -> List<List<Int>> {
   var lists = List<List<Int>>()

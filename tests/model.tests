@@ -5,7 +5,10 @@ import laziness {
   Answer, Demand, Fault, Finding, Followed, HintKind, Limits, Pull, SizeHint, check,
 }
 import random
-import ./machines { Machine, Tape, bit_lists, longest_input, random_machine, random_tape }
+import ./machines {
+  Machine, Tape, bit_lists, longer_bit_lists, longest_input, random_loose_tape, random_machine,
+  random_tape,
+}
 
 const request_limit = 6
 const pull_limit = 3
@@ -26,10 +29,12 @@ data Turn {
   answer: Answer<Int> = :cut_off,
   pulls: List<Pull> = [],
   seen: List<Sight> = [],
+  // The sources whose hints it asked for.
+  asked: List<Int> = [],
 }
 
 fn Tape.hint(self, read: Int) -> SizeHint {
-  left = max(@items.size - read, 0)
+  left = max((@hinted_size else @items.size) - read, 0)
   match @hints {
     :exact => SizeHint { at_least: left, at_most: left }
     :loose => SizeHint { at_least: if left == 0 { 0 } else { left - 1 }, at_most: left + 1 }
@@ -67,6 +72,7 @@ fn take_turn(edit machine: Machine, tapes: [Tape], read: [Int]) -> Turn {
     if action is :peek(source, _, _, _) | :give_hint(source, _) {
       hint = tapes[source].hint(turn.read[source])
       turn.seen.push(:hint(hint))
+      turn.asked.push(source)
     }
 
     if action is not :peek(_, _, _, _) {
@@ -127,13 +133,47 @@ fn with_tape(tapes: [Tape], source: Int, tape: Tape) -> List<Tape> {
   List.filled_by(tapes.size, at => if at == source { tape } else { tapes[at] })
 }
 
+// Whether loose hints that went by one size would be honest at another.
+fn loosely_allows(hinted_size: Int, size: Int) -> Bool {
+  hinted_size - 1 <= size <= hinted_size + 1
+}
+
 // Every short way that the tapes other than `source` could go on from where they were read to.
 fn other_worlds(tapes: [Tape], source: Int, read: [Int]) -> List<List<Tape>> {
   var worlds = [copy tapes].list()
   for other, tape in tapes {
     if other == source or not tape.reaches(read[other]) { continue }
-    endings = bit_lists.map(tail => tape.continued(read[other], tail))
+    var endings = bit_lists.map(tail => tape.continued(read[other], tail))
+    if tape.hints is :loose {
+      endings += longer_bit_lists
+        .filter(tail => loosely_allows(tape.items.size, read[other] + tail.size))
+        .map(tail => Tape { ..tape.continued(read[other], tail), hinted_size: tape.items.size })
+    }
+
     worlds += worlds.flat_map(world => endings.map(ending => with_tape(world, other, ending)))
+  }
+
+  worlds
+}
+
+// What README.md promises to try of the other tapes. Each whose loose hint was asked for keeps its
+// hints, and may lose an unread item or gain one.
+fn promised_worlds(tapes: [Tape], source: Int, turns: [Turn], added: Int) -> List<List<Tape>> {
+  var worlds = [copy tapes].list()
+  for other, tape in tapes {
+    if other == source or tape.hints is not :loose { continue }
+    if not turns.any(turn => turn.asked.has(other)) { continue }
+    (size, read) = (tape.items.size, turns[turns.size - 1].read[other])
+    var resized = List<Tape>()
+    if read < size {
+      resized.push(Tape { ..tape, items: tape.items[..size - 1], hinted_size: size })
+    }
+
+    if read <= size {
+      resized.push(Tape { ..tape, items: tape.items + [added], hinted_size: size })
+    }
+
+    worlds += worlds.flat_map(world => resized.map(each => with_tape(world, other, each)))
   }
 
   worlds
@@ -199,7 +239,9 @@ fn expect_true_demand(
       or is_needed(machine, turns, tapes, source, needed - 1)
       or was_ever_needed(machine, turns, tapes, source, needed - 1)
     for position in needed..read {
-      expect not changes_answer(machine, turns, tapes, source, tape.promised_variations(position))
+      for world in [0, 1].flat_map(added => promised_worlds(tapes, source, turns, added)) {
+        expect not changes_answer(machine, turns, world, source, tape.promised_variations(position))
+      }
     }
   }
 
@@ -285,12 +327,25 @@ test "the reports on up to three sources of any kind agree with the model" {
   }
 }
 
+test "the reports on several sources with loose hints agree with the model" {
+  sources = each(2..=3)
+  var rng = random.new(each(0..10))
+  for _ in 0..300 {
+    tapes = List.filled_by(sources, _ => random_loose_tape(edit rng))
+    machine = random_machine(edit rng, sources).asking_for_hints(sources)
+    expect_same_as_model(machine, tapes, rng.below(3), must_end: true)
+  }
+}
+
 test "what a request is found to need or depend on doesn't change with the requests after it" {
-  sources = each(1..=3)
+  (sources, is_loose) = (each(1..=3), each(false, true))
   var rng = random.new(each(0..10))
   for _ in 0..300 {
     machine = random_machine(edit rng, sources)
-    inputs = List.filled_by(sources, _ => random_tape(edit rng).source())
+    inputs = List.filled_by(sources, _ => {
+      (if is_loose { random_loose_tape(edit rng) } else { random_tape(edit rng) }).source()
+    })
+
     whole = check(machine, inputs, 0, small_limits).requests.map(request => request.demands)
     for requests in 1..=request_limit {
       limits = Limits { ..small_limits, requests, requests_after_end: rng.below(2) }
