@@ -1,7 +1,7 @@
 // Checks that a sequence adaptor pulls no more input than it claims, keeps its size hints honest
 // and behaves properly once its source runs out.
 //
-// Give your type a line for Adaptor, and pass it to `check`.
+// Give your type a line for Adaptor, and pass it to `check` or `sweep`.
 
 pub module
 
@@ -12,6 +12,8 @@ import ./ledger
 import ./report
 import ./run
 import ./source
+import ./sweeps
+import ./trials { Trials }
 
 // What you write an adaptor with.
 pub trait Adaptor = run.Adaptor
@@ -34,6 +36,8 @@ pub type Pull = ledger.Pull
 pub type Outcome = ledger.Outcome
 pub type Finding = report.Finding
 pub type Fault = report.Fault
+pub type Sweep<In: Owned + Copy, Out: Owned> = sweeps.Sweep<In, Out>
+pub type FailedTrial<In: Owned + Copy, Out: Owned> = sweeps.FailedTrial<In, Out>
 
 // Requests the adaptor's outputs one at a time, and reports what each one pulled.
 //
@@ -173,4 +177,34 @@ pub fn check<A: Adaptor>(
 
   are_finite = sources.all(source => source.size() is not none)
   Report(requests, lookahead, limits.pulls_per_request, limits.must_end and are_finite)
+}
+
+// Checks the adaptor on its sources cut short and whole, with exact hints, loose hints and none.
+// The smallest trials come first, and it stops at the first that fails.
+pub fn sweep<A: Adaptor>(
+  adaptor: A,
+  sources: [Source<A.In>],
+  lookahead: Size = 0,
+  limits: Limits = Limits {},
+) -> Sweep<A.In, A.Out> {
+  var order = Trials(sources.map(source => source.size()), limits.swept_items), made = 0
+  while order.current is some(trial) {
+    made += 1
+    tried = trial.sources_from(sources)
+    checked = check(adaptor, tried, lookahead, limits)
+    if not checked.passed() {
+      failure = FailedTrial {
+        lengths: trial.lengths,
+        hints: trial.hints,
+        sources: tried,
+        report: checked,
+      }
+
+      return Sweep { trials: made, failure }
+    }
+
+    order.advance()
+  }
+
+  Sweep { trials: made, failure: none }
 }

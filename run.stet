@@ -31,6 +31,8 @@ pub data Limits {
   varied_items: Size = 100,
   // Whether it's a fault to use up the requests without ending, if no source is endless.
   must_end: Bool = true,
+  // The longest that a sweep cuts a source to. It tries the whole source too.
+  swept_items: Size = 8,
 }
 
 pub type Answer<Out: Owned> = item(Out) | done | cut_off

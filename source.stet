@@ -75,7 +75,7 @@ pub fn Source.without_hints(self) -> Source<Item> { @with_hints(:absent) }
 // endless source still promises nothing.
 pub fn Source.with_loose_hints(self) -> Source<Item> { @with_hints(:loose) }
 
-fn Source.with_hints(self, hint_kind: HintKind) -> Source<Item> {
+internal fn Source.with_hints(self, hint_kind: HintKind) -> Source<Item> {
   if @items.value is :endless(_) { self } else { Source { ..self, hint_kind } }
 }
 
@@ -171,6 +171,15 @@ internal fn Source.variations(self, position: Size, tail_size: Size) -> List<Sou
   for value in values { varied.push(@changed(position, :repeat([value], tail_size))) }
   varied.push(@changed(position, :repeat(@mix(position, tail_size), tail_size)))
   varied
+}
+
+// This source at its own length, or a finite one that has its first items and its alternatives.
+internal fn Source.cut_to(self, length: Size?) -> Source<Item> {
+  if length is some(count) and length != @size() {
+    Source.finite(List.filled_by(count, position => @item(position)), @alternatives.value)
+  } else {
+    self
+  }
 }
 
 // A finite source, cut short or padded with alternatives.

@@ -2,9 +2,14 @@
 // out once the one before it has been made.
 
 import ./hints { HintKind }
+import ./source { Source }
 
 // Each source's length, which is none if it's endless, and its kind of hints.
 pub data Trial { lengths: List<Size?>, hints: List<HintKind> }
+
+pub fn Trial.sources_from<Item: Owned + Copy>(self, given: [Source<Item>]) -> List<Source<Item>> {
+  List.filled_by(given.size, at => given[at].cut_to(@lengths[at]).with_hints(@hints[at]))
+}
 
 pub type Trials {
   // The sources' own lengths.

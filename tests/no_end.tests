@@ -1,23 +1,9 @@
 // Adaptors that use up their requests without saying that they're done.
 
 import laziness { Adaptor, CutOff, Finding, Input, Limits, check }
-import ./samples { wide_counting, wide_numbers }
+import ./samples { EndlessChunks, Take, wide_counting, wide_numbers }
 
 fn no_end(request: Size) -> List<Finding> { [Finding { request, fault: :no_end }] }
-
-// Gives chunks of two, but forgets to stop, and so goes on with empty ones.
-data EndlessChunks { has_ended: Bool = false }
-
-EndlessChunks is Adaptor {
-  fn next(edit self, edit input: Input<Int>) -> List<Int>? fails CutOff {
-    var chunk = List<Int>()
-    while not @has_ended and chunk.size < 2 {
-      if input.pull() is some(item) { chunk.push(item) } else { @has_ended = true }
-    }
-
-    chunk
-  }
-}
 
 test "a chunker that forgets to stop doesn't pass" {
   report = check(EndlessChunks {}, [wide_numbers([1, 2, 3])])
@@ -83,18 +69,6 @@ test "a cycle only passes if it needn't end" {
 
 test "one endless source lets an adaptor off, even if it's never read" {
   expect check(Cycle {}, [wide_numbers([1, 2, 3]), wide_counting()]).passed()
-}
-
-// Gives the first few items. It has no faults.
-data Take { left: Size }
-
-Take is Adaptor {
-  fn next(edit self, edit input: Input<Int>) -> Int? fails CutOff {
-    if @left == 0 { return none }
-    item = input.pull()
-    @left = if item is none { 0 } else { @left - 1 }
-    item
-  }
 }
 
 fn take_three(requests: Size) -> List<Finding> {

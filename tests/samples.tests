@@ -68,6 +68,32 @@ pub Identity is Adaptor {
   fn size_hint(self, sources: [SizeHint]) -> SizeHint { sources[0] }
 }
 
+// Gives the first few items. It has no faults.
+pub data Take { left: Size }
+
+pub Take is Adaptor {
+  fn next(edit self, edit input: Input<Int>) -> Int? fails CutOff {
+    if @left == 0 { return none }
+    item = input.pull()
+    @left = if item is none { 0 } else { @left - 1 }
+    item
+  }
+}
+
+// Gives chunks of two, but forgets to stop, and so goes on with empty ones.
+pub data EndlessChunks { has_ended: Bool = false }
+
+pub EndlessChunks is Adaptor {
+  fn next(edit self, edit input: Input<Int>) -> List<Int>? fails CutOff {
+    var chunk = List<Int>()
+    while not @has_ended and chunk.size < 2 {
+      if input.pull() is some(item) { chunk.push(item) } else { @has_ended = true }
+    }
+
+    chunk
+  }
+}
+
 // Pairs the items of two sources.
 pub data Zip { is_done: Bool = false }
 
