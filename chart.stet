@@ -1,7 +1,9 @@
 // Draws a report as text, with a bar for each request that has a mark for each of its pulls.
 
 import unicode
+import ./hints { HintKind }
 import ./report { Report, Request }
+import ./sweeps { Sweep }
 
 // A longer run of one mark is cut to this, and followed by its real length.
 const longest_run = 20
@@ -46,6 +48,24 @@ pub fn draw<Out: Owned + Shown>(report: Report<Out>) -> Text {
   }
 
   text + verdict(report)
+}
+
+pub fn draw_sweep<In: Owned + Copy, Out: Owned + Shown>(sweep: Sweep<In, Out>) -> Text {
+  trials = sweep.trials.with_noun("trial", "trials")
+  failure = sweep.failure else return "Passed {trials}."
+  var text = "Failed after {trials}.\n"
+  for source, length in failure.lengths {
+    items = if length is some(count) { count.with_noun("item", "items") } else { "endless" }
+    text.add("Source {source}: {items}, {hints_text(failure.hints[source])}.\n")
+  }
+
+  "{text}\n{draw(failure.report)}"
+}
+
+table hints_text(kind: HintKind) -> Str {
+  :exact  => "exact hints"
+  :loose  => "loose hints"
+  :absent => "no hints"
 }
 
 fn answer_text<Out: Owned + Shown>(request: Request<Out>) -> Text {

@@ -1,5 +1,6 @@
 // What a sweep found.
 
+import ./chart
 import ./hints { HintKind }
 import ./report { Report }
 import ./source { Source }
@@ -20,3 +21,6 @@ pub data FailedTrial<In: Owned + Copy, Out: Owned> {
 }
 
 pub fn Sweep.passed(self) -> Bool { @failure is none }
+
+// A verdict, followed by the sources and the chart of a trial that failed.
+pub fn Sweep.chart<In: Owned + Copy, Out: Owned + Shown>(self) -> Text { chart.draw_sweep(self) }

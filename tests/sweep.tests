@@ -162,3 +162,38 @@ test "taking a lower bound of 0 for the end depends on unread input" {
   expect swept.trials == 5 and failure.lengths == [1] and failure.hints == [:loose]
   expect failure.report.findings == [Finding { request: 0, fault: :depends_on_unread(0) }]
 }
+
+test "a passing sweep's chart is one line" {
+  expect sweep(Take { left: 3 }, [one_to(6)]).chart() == "Passed 21 trials."
+  expect sweep(Take { left: 0 }, []).chart() == "Passed 1 trial."
+  expect sweep(Take { left: 0 }, List.filled(7, one_to(0))).chart() == "Passed 2,187 trials."
+}
+
+test "a failing sweep's chart gives the trial's sources, and then its chart" {
+  expect sweep(BoldTake {}, [one_to(6)]).chart() == """
+    Failed after 1 trial.
+    Source 0: 0 items, exact hints.
+
+    request  hint  answer  source  read  needed  pulls
+          0  3     (done)       0     1       1  #
+          1  0     (done)       0     1       1
+          2  0     (done)       0     1       1
+    # needed
+
+    Request 0 came after a size hint of 3, but 0 followed.
+    Failed, with 1 finding.
+    """
+}
+
+test "a failing sweep's chart has a line for each source" {
+  expect sweep(HastyChain {}, two_pairs()).chart().lines()[..4] == [
+    "Failed after 12 trials.",
+    "Source 0: 0 items, exact hints.",
+    "Source 1: 1 item, no hints.",
+    "",
+  ]
+  expect sweep(WhilePromised {}, [one_to(6)]).chart().lines()[1] == "Source 0: 1 item, loose hints."
+  expect sweep(Sort {}, [from_one()]).chart().lines()[1] == "Source 0: endless, no hints."
+  expect sweep(EndlessChunks { has_ended: true }, []).chart().lines()[..2]
+    == ["Failed after 1 trial.", ""]
+}
