@@ -139,6 +139,14 @@ fn Experiment.first_among_lookalikes(
   tail_size: Size,
   to: Size,
 ) -> Size {
+  claim result <= to
+  claim result == to
+    or any Experiment<A>.first_change(_, forked, tried, _) returned some(change) {
+      change.request <= result
+        and identical(forked, start)
+        and @only_swaps(tried, source, varied, result)
+    }
+
   var next_to_try = 0
   for request in requests {
     if request < next_to_try or request >= to { continue }
@@ -163,10 +171,18 @@ fn Experiment.changes_at_other_sizes(
   varied: Source<A.In>,
   request: Size,
 ) -> Bool {
+  claim if result {
+    any Experiment<A>.first_change(_, forked, tried, _) returned some(change) {
+      change.request <= request
+        and identical(forked, start)
+        and @only_swaps(tried, source, varied, request)
+    }
+  }
+
   step = @steps[request]
   unsettled = step.hints_seen.filter(index => {
     index != source
-      and @sources[index].has_loose_hints()
+      and @sources[index].hint_kind is :loose
       and @sources[index].reaches(step.read[index])
   })
 
@@ -192,23 +208,37 @@ fn Experiment.changes_when_stretched(
   choice: Size,
   request: Size,
 ) -> Bool {
+  claim if result {
+    any Experiment<A>.first_change(_, forked, tried, _) returned some(change) {
+      change.request <= request
+        and identical(forked, start)
+        and @only_stretches(tried, sources, unsettled, request)
+    }
+  }
+
+  read = @steps[request].read
   var longest = copy sources
   for index in unsettled {
+    invariant @only_stretches(longest, sources, unsettled, request)
+
     if sources[index].size() is some(size)
-        and sources[index].stretched(size + 1, choice) is some(longer) {
+        and sources[index].stretched(read[index], size + 1, choice) is some(longer) {
       longest[index] = longer
     }
   }
 
   // Each run comes with how many of its first pulls have already been tried both ways.
   var waiting: List<(List<Source<A.In>>, Size)> = [(longest, 0)]
-  while waiting.pop() is some((stretched, tried)) {
+  while waiting.pop() is some((stretched, settled)) {
+    invariant every entry in waiting { @only_stretches(entry.0, sources, unsettled, request) }
+
     if @first_change(start, stretched, request + 1) is not none { return true }
     for at, pull in pulls_made(start, stretched, request + 1) {
+      invariant every entry in waiting { @only_stretches(entry.0, sources, unsettled, request) }
+
       :item(position) = pull.outcome else continue
-      is_unread = position >= @steps[request].read[pull.source]
-      if at < tried or not is_unread or not unsettled.has(pull.source) { continue }
-      shorter = sources[pull.source].stretched(position, choice) else continue
+      if at < settled or not unsettled.has(pull.source) { continue }
+      shorter = sources[pull.source].stretched(read[pull.source], position, choice) else continue
       waiting.push((with_source(stretched, pull.source, shorter), at + 1))
     }
   }
@@ -282,7 +312,7 @@ pub fn Experiment.dependent_requests(self, source: Size) -> Set<Size> {
   answered = @answered()
   var dependent = Set<Size>(), start = Run(@adaptor, @sources, @limits)
   real_size = @sources[source].size() else return dependent
-  if not @sources[source].gives_hints() { return dependent }
+  if @sources[source].hint_kind is :absent { return dependent }
   if not answered.any(step => step.hints_seen.has(source)) { return dependent }
 
   // The first `count` requests read only what the real source shares with the resized one.
@@ -379,6 +409,35 @@ spec fn Experiment.only_varies(
     } else {
       @is_lookalike(source, index, request)
     }
+  }
+}
+
+// Whether these are lookalikes of the real sources up to the end of a request, apart from one.
+spec fn Experiment.only_swaps(
+  self,
+  sources: [Source<A.In>],
+  swapped: Int,
+  varied: Source<A.In>,
+  request: Int,
+) -> Bool {
+  sources.size == @sources.size and every index, source in sources {
+    if index == swapped { identical(source, varied) } else { @is_lookalike(source, index, request) }
+  }
+}
+
+// Whether only some sources were changed, and those kept their hints and what a request had read.
+spec fn Experiment.only_stretches(
+  self,
+  stretched: [Source<A.In>],
+  sources: [Source<A.In>],
+  unsettled: [Size],
+  request: Int,
+) -> Bool {
+  stretched.size == sources.size and every index, source in stretched {
+    identical(source, sources[index])
+      or (unsettled.any(each => each == index)
+        and source.hints_like(sources[index])
+        and source.starts_like(sources[index], @steps.get(request)?.read.get(index) else 0))
   }
 }
 

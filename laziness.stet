@@ -13,7 +13,7 @@ import ./report
 import ./run
 import ./source
 import ./sweeps
-import ./trials { Trials }
+import ./trials { Trial, Trials, comes_before, is_trial }
 
 // What you write an adaptor with.
 pub trait Adaptor = run.Adaptor
@@ -187,10 +187,59 @@ pub fn sweep<A: Adaptor>(
   lookahead: Size = 0,
   limits: Limits = Limits {},
 ) -> Sweep<A.In, A.Out> {
+  spec sizes = sources.map(source => source.size())
+
+  // A sweep only passes if a check passes on every one of its trials.
+  claim if result.passed() {
+    every trial: Trial {
+      if is_trial(trial, sizes, limits.swept_items) {
+        check(adaptor, trial.sources_from(sources), lookahead, limits).passed()
+      }
+    }
+  }
+
+  // So it never passes an adaptor that fails on the sources as they were given.
+  claim if result.passed() { check(adaptor, sources, lookahead, limits).passed() }
+
+  // A failure is one of the trials, and all those before it pass.
+  claim if result.failure is some(failure) {
+    failed = Trial { lengths: failure.lengths, hints: failure.hints }
+    is_trial(failed, sizes, limits.swept_items)
+      and identical(failure.sources, failed.sources_from(sources))
+      and every trial: Trial {
+        if is_trial(trial, sizes, limits.swept_items) and comes_before(trial, failed) {
+          check(adaptor, trial.sources_from(sources), lookahead, limits).passed()
+        }
+      }
+  }
+
+  // Its sources fail again, with the same report.
+  claim if result.failure is some(failure) {
+    identical(check(adaptor, failure.sources, lookahead, limits), failure.report)
+      and not failure.report.passed()
+  }
+
+  claim result.trials == check<A>.calls.size
+
+  spec given = Trial { lengths: sizes, hints: sources.map(source => source.hint_kind) }
   var order = Trials(sources.map(source => source.size()), limits.swept_items), made = 0
   while order.current is some(trial) {
+    invariant order.sizes == sizes and order.swept_items == limits.swept_items
+    invariant every earlier: Trial {
+      if is_trial(earlier, sizes, limits.swept_items)
+          and (order.current is not some(next) or comes_before(earlier, next)) {
+        check(adaptor, earlier.sources_from(sources), lookahead, limits).passed()
+      }
+    }
+
+    invariant is_trial(given, sizes, limits.swept_items)
+    invariant if order.current is not some(next) or comes_before(given, next) {
+      check(adaptor, sources, lookahead, limits).passed()
+    }
+
     made += 1
     tried = trial.sources_from(sources)
+    prove if trial == given { identical(tried, sources) }
     checked = check(adaptor, tried, lookahead, limits)
     if not checked.passed() {
       failure = FailedTrial {

@@ -1,7 +1,8 @@
-// A generic function is only proved for the types that it's given. So this gives `check` an adaptor
-// that can act as any other does, and its claims don't rest on how the demo's adaptors behave.
+// A generic function is only proved for the types that it's given. So this gives `check` and
+// `sweep` an adaptor that can act as any other does, and its claims don't rest on how the demo's
+// adaptors behave.
 
-import ./laziness { Adaptor, CutOff, Input, Limits, Report, SizeHint, Source, check }
+import ./laziness { Adaptor, CutOff, Input, Limits, Report, SizeHint, Source, Sweep, check, sweep }
 
 // Something that an adaptor has been told, or has said.
 pub type Event = pulled(Int?) | refused | hinted(SizeHint) | answered
@@ -41,4 +42,13 @@ pub fn check_any(
   limits: Limits,
 ) -> Report<Int> {
   check(adaptor, sources, lookahead, limits)
+}
+
+pub fn sweep_any(
+  adaptor: AnyAdaptor,
+  sources: [Source<Int>],
+  lookahead: Size,
+  limits: Limits,
+) -> Sweep<Int, Int> {
+  sweep(adaptor, sources, lookahead, limits)
 }

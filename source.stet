@@ -23,7 +23,7 @@ type Stretch<Item: Owned> { size: Size, last: Item }
 pub type Source<Item: Owned + Copy> {
   items: Frozen<Items<Item>>,
   alternatives: Frozen<List<Item>>,
-  hint_kind: HintKind = :exact,
+  internal readonly hint_kind: HintKind = :exact,
   variation: Variation<Item>? = none,
   stretch: Stretch<Item>? = none,
 }
@@ -75,27 +75,23 @@ pub fn Source.without_hints(self) -> Source<Item> { @with_hints(:absent) }
 // endless source still promises nothing.
 pub fn Source.with_loose_hints(self) -> Source<Item> { @with_hints(:loose) }
 
-internal fn Source.with_hints(self, hint_kind: HintKind) -> Source<Item> {
+fn Source.with_hints(self, hint_kind: HintKind) -> Source<Item> {
   if @items.value is :endless(_) { self } else { Source { ..self, hint_kind } }
 }
-
-internal fn Source.has_loose_hints(self) -> Bool { @hint_kind is :loose }
-
-internal fn Source.gives_hints(self) -> Bool { @hint_kind is not :absent }
 
 // What the source says about its size once this many positions have been read.
 internal fn Source.size_hint(self, read: Size) -> SizeHint {
   // A source's own hints are honest.
-  claim if @size() is some(size) {
+  claim if @length() is some(size) {
     result.allows(max(size - read, 0))
   } else {
     result.at_most is none
   }
 
   // They're exact, or one out on each side, or they promise nothing.
-  claim if @hint_kind is :exact and @size() is some(size) {
+  claim if @hint_kind is :exact and @length() is some(size) {
     result.at_least == max(size - read, 0) and result.at_most == result.at_least
-  } else if @hint_kind is :loose and @unstretched_size() is some(size) {
+  } else if @hint_kind is :loose and @unstretched_length() is some(size) {
     result.at_least == max(size - read - 1, 0) and result.at_most == max(size - read, 0) + 1
   } else {
     result.at_least == 0 and result.at_most is none
@@ -173,12 +169,18 @@ internal fn Source.variations(self, position: Size, tail_size: Size) -> List<Sou
   varied
 }
 
-// This source at its own length, or a finite one that has its first items and its alternatives.
-internal fn Source.cut_to(self, length: Size?) -> Source<Item> {
+// This source whole or cut short, with a kind of hints.
+internal fn Source.cut_to(self, length: Size?, hint_kind: HintKind) -> Source<Item> {
+  require @variation is none and @stretch is none
+
+  claim result.is_cut_from(self, length, hint_kind)
+  claim if length == @size() and hint_kind == @hint_kind { identical(result, self) }
+
   if length is some(count) and length != @size() {
-    Source.finite(List.filled_by(count, position => @item(position)), @alternatives.value)
+    items = List.filled_by(count, position => @item(position))
+    Source { items: Frozen.of(:listed(items)), alternatives: @alternatives, hint_kind }
   } else {
-    self
+    @with_hints(hint_kind)
   }
 }
 
@@ -202,7 +204,7 @@ internal fn Source.lookalike(
   claim if is_hint_seen { result.hints_like(self) }
 
   if not @reaches(read) { return self }
-  left = if is_hint_seen and @gives_hints() and @size() is some(size) {
+  left = if is_hint_seen and @hint_kind is not :absent and @size() is some(size) {
     size - read
   } else {
     tail_size
@@ -211,17 +213,15 @@ internal fn Source.lookalike(
   @changed(read, :repeat(@mix(read, tail_size), left))
 }
 
-// This source at another size, with the hints that it has now, or none if they don't leave that
-// open. If that adds an item, it's the alternative that `choice` picks.
-internal fn Source.stretched(self, size: Size, choice: Size) -> Source<Item>? {
+// This source at another size, with the hints that it has now, or none if they or what has been
+// read rule that size out. If that adds an item, it's the alternative that `choice` picks.
+internal fn Source.stretched(self, read: Size, size: Size, choice: Size) -> Source<Item>? {
   require @stretch is none
 
-  claim if result is some(other) {
-    other.hints_like(self) and @size() is some(own) and other.starts_like(self, min(size, own))
-  }
+  claim if result is some(other) { other.starts_like(self, read) and other.hints_like(self) }
 
   own = try @size()
-  if @hint_kind is not :loose or (size - own).abs() > 1 { return none }
+  if @hint_kind is not :loose or (size - own).abs() > 1 or read > min(size, own) { return none }
   Source { ..self, stretch: Stretch { size, last: @alternatives[choice % @alternatives.size] } }
 }
 
@@ -267,6 +267,24 @@ internal spec fn Source.starts_like(self, other: Source<Item>, count: Size) -> B
 // Whether two sources give the same hints, however far they've been read.
 internal spec fn Source.hints_like(self, other: Source<Item>) -> Bool {
   every read: Size { @size_hint(read) == other.size_hint(read) }
+}
+
+// Whether this source has another's first items and its alternatives, with this length and kind of
+// hints. With no length, it has all of the other's items.
+internal spec fn Source.is_cut_from(
+  self,
+  whole: Source<Item>,
+  length: Size?,
+  kind: HintKind,
+) -> Bool {
+  identical(@alternatives, whole.alternatives)
+    and if length is some(count) {
+      @length() == count
+        and @hint_kind == kind
+        and every position in 0..count { identical(@item(position), whole.item(position)) }
+    } else {
+      identical(@items, whole.items) and @length() == whole.length()
+    }
 }
 
 spec fn Source.has_item(self, position: Int) -> Bool {

@@ -36,7 +36,7 @@ test "a lookalike keeps what was read, and the size if a hint gave that away" {
 
 test "a source with loose hints keeps them at each size that they allow" {
   source = Source.finite([1, 2, 3], [8, 9]).with_loose_hints()
-  stretched = List.filled_by(7, size => source.stretched(size, 1)).filter_map(each => each)
+  stretched = List.filled_by(7, size => source.stretched(0, size, 1)).filter_map(each => each)
   expect stretched.map(each => each.all_items()) == [[1, 2], [1, 2, 3], [1, 2, 3, 9]]
   read = each(0..=5)
   expect stretched.all(each => each.size_hint(read) == source.size_hint(read))
