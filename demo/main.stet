@@ -1,6 +1,6 @@
-// Checks three ways to keep the even numbers. They all give the right items, but only one is sound.
+// Checks four ways to keep the even numbers. They all give the right items, but only one is sound.
 
-import laziness { Adaptor, CutOff, Input, SizeHint, Source, check }
+import laziness { Adaptor, CutOff, Input, SizeHint, Source, check, sweep }
 
 // Reads only as far as the next even number, and remembers when its source has ended.
 data Evens { is_done: Bool = false }
@@ -48,6 +48,17 @@ CarelessEvens is Adaptor {
   fn size_hint(self, sources: [SizeHint]) -> SizeHint { sources[0] }
 }
 
+// Takes a source that gives no upper bound for an empty one.
+data HastyEvens { evens: Evens = Evens {} }
+
+HastyEvens is Adaptor {
+  fn next(edit self, edit input: Input<Int>) -> Int? fails CutOff { @evens.next(edit input) }
+
+  fn size_hint(self, sources: [SizeHint]) -> SizeHint {
+    SizeHint { at_most: sources[0].at_most else 0 }
+  }
+}
+
 fn counting_number(position: Size) -> Int { position + 1 }
 
 fn show(title: Str, chart: Str) { Console.print("== {title} ==\n{chart}\n") }
@@ -64,4 +75,6 @@ fn main() {
   )
   show("Eager, on an endless source", check(EagerEvens {}, [endless], lookahead: 2).chart())
   show("Careless", check(CarelessEvens {}, [numbers], lookahead: 0).chart())
+  show("Lazy, swept", sweep(Evens {}, [numbers], lookahead: 0).chart())
+  show("Hasty, swept", sweep(HastyEvens {}, [numbers], lookahead: 0).chart())
 }

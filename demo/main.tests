@@ -10,5 +10,8 @@ test "only the lazy adaptor passes" {
       "Failed, with 1 finding.",
       "Failed, with 1 finding. The run stopped before the adaptor's end.",
       "Failed, with 6 findings.",
+      "Passed 24 trials.",
+      "Failed after 9 trials.",
+      "Failed, with 1 finding.",
     ]
 }

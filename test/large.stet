@@ -1,6 +1,6 @@
 // Checks adaptors on long sources, in a built program.
 
-import laziness { Adaptor, CutOff, Finding, Input, Limits, Source, check }
+import laziness { Adaptor, CutOff, Finding, Input, Limits, Source, check, sweep }
 
 // Passes its input on through a buffer, which it fills before each answer.
 data Buffered { room: Size, waiting: Deque<Int> = Deque(), has_ended: Bool = false }
@@ -41,4 +41,11 @@ fn main() {
   if endless.findings != [Finding { request: 0, fault: :cut_off(1_000_000) }] {
     panic("the eager adaptor wasn't cut off")
   }
+
+  if sweep(Buffered { room: 2 }, [numbers(100_000)], lookahead: 1).chart() != "Passed 30 trials." {
+    panic("the lazy adaptor didn't pass its sweep")
+  }
+
+  wide = sweep(Buffered { room: 2 }, List.filled(3, numbers(20)), lookahead: 1)
+  if wide.chart() != "Passed 27,000 trials." { panic("the sweep of three sources didn't pass") }
 }
