@@ -230,8 +230,6 @@ fn Experiment.changes_when_stretched(
   // Each run comes with how many of its first pulls have already been tried both ways.
   var waiting: List<(List<Source<A.In>>, Size)> = [(longest, 0)]
   while waiting.pop() is some((stretched, settled)) {
-    invariant every entry in waiting { @only_stretches(entry.0, sources, unsettled, request) }
-
     if @first_change(start, stretched, request + 1) is not none { return true }
     for at, pull in pulls_made(start, stretched, request + 1) {
       invariant every entry in waiting { @only_stretches(entry.0, sources, unsettled, request) }

@@ -224,7 +224,6 @@ pub fn sweep<A: Adaptor>(
   spec given = Trial { lengths: sizes, hints: sources.map(source => source.hint_kind) }
   var order = Trials(sources.map(source => source.size()), limits.swept_items), made = 0
   while order.current is some(trial) {
-    invariant order.sizes == sizes and order.swept_items == limits.swept_items
     invariant every earlier: Trial {
       if is_trial(earlier, sizes, limits.swept_items)
           and (order.current is not some(next) or comes_before(earlier, next)) {

@@ -118,10 +118,6 @@ fn one_step_up(lengths: [Size?], sizes: [Size?], swept_items: Size) -> List<List
 
   var steps = List<List<Size?>>()
   for source, length in lengths {
-    invariant every longer in steps {
-      are_swept(longer, sizes, swept_items) and is_smaller(lengths, longer)
-    }
-
     invariant every later: List<Size?> {
       if are_swept(later, sizes, swept_items) and leads_to(lengths, later) {
         every at in 0..source { later[at] == lengths[at] }
