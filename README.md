@@ -45,6 +45,36 @@ Passed.
 ```
 In a test, write `expect report.findings == []`, which shows them if there are any. `report.requests` has the chart's data and every pull. demo/main.stet shows adaptors that fail, such as one whose first bar is `##++!!!!`: two pulls that it needed, two of lookahead and four too many.
 
+## Sweeping
+A check only judges the input that you give it. `sweep` takes the same arguments, and checks shorter sources and looser hints too. It stops at the smallest *trial* that fails.
+
+```stet
+swept = sweep(Evens {}, [numbers], lookahead: 0)
+Console.print(swept.chart())
+```
+That prints "Passed 15 trials." If `Evens` took a missing upper bound for 0, it would still pass the check above, but its sweep would print this.
+```text
+Failed after 9 trials.
+Source 0: 2 items, no hints.
+
+request  hint  answer  source  read  needed  pulls
+      0  0     2            0     2       2  ##
+      1  0     (done)       0     3       3  #
+      2  0     (done)       0     3       3
+      3  0     (done)       0     3       3
+# needed
+
+Request 0 came after a size hint of 0, but 1 followed.
+Failed, with 1 finding.
+```
+The result has `passed()` and the number of `trials`. If one failed, `failure` has its `report`, each source's entry in `lengths` (none if it's endless) and in `hints` (`:exact`, `:loose` or `:absent`), and the `sources`, which you can pass to `check`.
+
+**How many trials.** Each source is cut short at every length from 0 to `swept_items` that's below its own, and is tried whole. Each finite length is tried with exact hints, loose hints and none, and a whole endless source once. By default that's 3 × (n + 1) trials for a source of up to 9 items, 30 for a longer one and 28 for an endless one. Every combination is tried, so the counts multiply: 900 for two long sources, 27,000 for three and 810,000 for four, which take a few seconds with a simple adaptor. With no sources there's one trial. A whole source is checked three times for each combination of the others, so keep several sources short.
+
+**The order.** The fewest endless sources come first, and then the fewest items in the finite ones. Ties go to the shorter source 0, then source 1 and so on, and then to their hints, in the order exact, loose, none. An early failure comes at once, however many trials there could have been.
+
+**What it doesn't try.** A trial's source always has the first items of yours. A sweep doesn't try other items or another order, a length between `swept_items` and the whole, a source longer than yours, or hints that are more than one out. Nor does it change the lookahead or the limits.
+
 ## Lookahead and alternatives
 `read` and `needed` are running totals, in which a source's end counts as one more item. An item is *needed* once changing the source from there on changes an answer that has been given. The *lookahead* is how far `read` may be ahead of `needed`, for each source. So a filter or a sort has none, and a buffer of four has three.
 
@@ -52,7 +82,7 @@ The package varies a source by ending it early, by replacing an item and by addi
 
 If the adaptor asks for a source's hint, the source is also tried at every other size, from empty to `varied_items` more than it has.
 
-With several sources, one is varied at a time. The others may go on differently past what had been read of them by that answer, but one whose hint the adaptor had asked for keeps its size. So reading on is an overread once another source's hint has settled the answer.
+With several sources, one is varied at a time. The others may go on differently past what had been read of them by that answer, but one whose hint the adaptor had asked for keeps its hints. An exact hint settles its size, so reading on is an overread once that has settled the answer. A loose hint doesn't, so that source may also lose an unread item, or gain one of its alternatives.
 
 | Finding | What the request did |
 |-|-|
@@ -73,6 +103,7 @@ With `must_end` false, or with any endless source, a run can pass without reachi
 
 ## Sources and limits
 - `Source.endless(item_at, alternatives)` takes a named function from a position to an item. `source.without_hints()` hides a finite source's size.
+- `source.with_loose_hints()` has a finite source with n items left say n − 1 to n + 1, but never less than 0. Once it has ended it says 0 to 1.
 - For a zip or a merge, pass several sources and call `input.pull(1)`. They share one type of item, which may be a variant.
 - Outputs are compared with `==`, and any two that hold a NaN count as the same, whatever else they hold. That can hide a need or a dependence, so if a float may be a NaN, give its `bits()`.
 - `chart` has to print the outputs. If they're optionals or lists of bytes, put them in a `data` record.
@@ -85,10 +116,11 @@ Pass `limits: Limits { … }` to change these.
 | `requests` | 100 more than the finite sources have items | How often to ask an adaptor that hasn't ended. `report.reached_end()` says whether that was enough. |
 | `requests_after_end` | 2 | How often to ask again once it's done. Use 0 if its callers never do. |
 | `pulls_per_request` | 1,000 | The pull limit. A finite source's own items don't count. |
-| `varied_items` | 100 | How many items to add when a source is made longer. |
+| `varied_items` | 100 | How many items to add when a source is made longer. With 0, one item is still tried. |
 | `must_end` | true | Whether it's a fault to use up the requests without ending, if no source is endless. |
+| `swept_items` | 8 | The longest that a sweep cuts a source to. |
 
-A lazy adaptor that holds only a few items takes under a second on 100,000, and one with a buffer of 64 takes about three. For one that overreads its whole source, remembers all that it has seen, or calls `input.size_hint()` in `next`, the time grows with the square of the source's length, so keep that to a few thousand.
+A lazy adaptor that holds only a few items takes under a second on 100,000, and one with a buffer of 64 takes about three. For one that overreads its whole source, remembers all that it has seen, or calls `input.size_hint()` in `next`, the time grows with the square of the source's length, so keep that to a few thousand. If it asks for the loose hints of many sources, and can read them all to their ends without changing an answer, the time can triple with each one.
 
 A pull is the only place where an adaptor can be stopped, so one that loops without pulling hangs the check. One that catches `CutOff` is still reported, but if it does so 10,000 times in a request and pulls again, the check panics. A panic in the adaptor ends the check too.
 
@@ -96,21 +128,26 @@ A pull is the only place where an adaptor can be stopped, so one that loops with
 These are proved of `check`, for any number of sources, finite or endless.
 - **Pulls.** Each pull adds exactly one record to the current request, and the adaptor gets the item that the record names. No position is skipped or served twice, and a source only moves on by the pulls that are charged to a request.
 - **The limit.** No request gets more pulls than its limit on endless or ended sources. A cut-off is reported exactly when a request tried for one more. The run stops there, and otherwise makes just the requests that the limits ask for.
-- **Hints.** The adaptor's `size_hint` is told each source's own hint, which is exact or promises nothing. The items that followed its answer are counted correctly, and it's reported as false exactly when no count that fits what was seen would meet it.
+- **Hints.** The adaptor's `size_hint` is told each source's own hint, which is exact, loose or promises nothing. A source's hint is always honest, however that source was varied. The items that followed the adaptor's hint are counted correctly, and it's reported as false exactly when no count that fits what was seen would meet it.
 - **Lookahead.** In a report that passes, no source is ever read further past its need than the lookahead. A need is never made up: behind each is a varied run that changed one of the answers so far. In that run the source differs only from the needed position on, and the other sources agree with all that the adaptor had learned of them by that answer, from pulls or from hints.
 - **Endings.** Every pull after a source's end is reported, with its request, its source and how many there were, apart from one that goes over the limit, which is reported as the cut-off. Every item after the adaptor's own end is reported too.
 - **Not ending.** If `must_end` is true, no source is endless and `requests` isn't 0, a report only passes if the adaptor said that it was done. `:no_end` is reported exactly when those hold and every request gave an item, and only on the last request. So an adaptor that said that it was done never gets it.
 - **Dependence.** It's only reported if a varied run gave another answer, though neither run had read the part that was changed.
 - **Findings.** They're exactly the faults that `report.requests` shows, given the lookahead, the limits and whether a source is endless. They have the right numbers.
 
-The proofs are about checks that return, with `Int` items and outputs. They're made for the adaptor in proved.stet, whose pulls, answers and hints are any functions of what it has seen. A report is about the sources that you gave, and says nothing about others.
+These are proved of `sweep`.
+- **Passing.** It only passes if a check passes on every one of its trials, and on the sources as you gave them.
+- **Failing.** A failure is one of the trials, and every trial before it passes. Its sources have your first items and alternatives, and the finite ones have the lengths and hints that it says. Checking them again fails, with the same report.
+- **Trials.** Each step goes to the very next trial in the order, and `trials` is the number of checks that were made.
+
+The proofs are about checks and sweeps that return, with `Int` items and outputs. They're made for the adaptor in proved.stet, whose pulls, answers and hints are any functions of what it has seen. A report is about the sources that you gave, and says nothing about others.
 
 ## What's only tested
-- That the search finds a need or a dependence that's there. A missed need is reported as an overread. A dependence isn't found if it only shows when a source has more than `varied_items` extra items, or when two sources change size together.
+- That the search finds a need or a dependence that's there. A missed need is reported as an overread. If several other sources gain an item at once, each gains the alternative at the same place in its list, and other mixtures aren't tried. A dependence isn't found if it only shows when a source has more than `varied_items` extra items, or when two sources change size together.
 - That a varied run, which carries on from a copy of the adaptor partway through, goes as it would have from the top.
 - That a `Source` holds the items that you gave it, that each recorded answer is what `next` returned, and that varied runs have the same limits.
-- The order of the findings, other types of item, outputs with a NaN, the chart and the speed.
+- The order of the findings, other types of item, outputs with a NaN, the charts and the speed.
 
-The reports on 12,000 made-up adaptors are compared with a plain model, which starts every run from the top and tries every short continuation of the input. They have one to three sources, which may be endless or give no hints, and each is checked with `must_end` true and false. On 9,000 more, stopping the run early changes no need or dependence.
+The reports on 21,000 made-up adaptors are compared with a plain model, which starts every run from the top and tries every short continuation of the input. They have one to three sources, which may be endless, or give loose hints or none, and 15,000 are checked with `must_end` both true and false. On 18,000 more, stopping the run early changes no need or dependence. And 1,200 sweeps are compared with a model that lists all the trials and sorts them.
 
 A pull on a source that doesn't exist, or a source with no alternatives, is checked at run time and causes a panic.
