@@ -7,7 +7,7 @@ None.
 1. Each pull is charged to exactly one output request.
 2. An adaptor that exceeds its pull limit on an endless source is cut off and reported, and one that keeps within it never is.
 3. Every size hint is checked against the number of items that followed, wherever that's known, and an honest hint is never called false.
-4. An adaptor that reads further ahead than it claims never passes.
+4. An adaptor that reads further ahead than it claims, in a source that isn't marked as free to read, never passes.
 5. Every pull after a source's end is reported, and so is every item after the adaptor's own end.
 6. An adaptor is only said to depend on unread input if two runs show it.
 7. If no source is endless and at least one request is made, a report only passes if the adaptor said that it was done, unless `must_end` is false.
@@ -15,6 +15,8 @@ None.
 9. A sweep passes only if a check passes on every one of its trials, and so on the sources as they were given.
 10. A sweep that fails gives the first failing trial in its order, and checking those sources again gives the same report.
 11. A source's own hints are always honest, whether or not they're loose or it's varied.
+12. Marking one source as free to read never excuses reading ahead in another.
+13. Marking a source never adds a finding, and never changes an answer, a pull or a need.
 
 ## Other rules
 - Lookahead is the input that has been read, less the input that the answers so far needed. The need is found by varying the input, so a filter that skips ten items has no lookahead.
@@ -37,3 +39,6 @@ None.
 - Of `with_loose_hints()` and `without_hints()`, the last one called decides. Neither changes an endless source.
 - If `requests` isn't set, each trial of a sweep works it out from its own sources.
 - A sweep's count of trials includes the one that failed. Its chart writes large counts with commas, as in "Passed 9,261 trials."
+- Reading ahead in a source that's free to read is no finding, whatever the lookahead. A source keeps that mark when its kind of hints is changed, and in every trial of a sweep.
+- The pull limit still covers an endless source that's free to read, by rules 2 and 13. So an adaptor that tries to read all of one is cut off and reported.
+- In the chart, a free source's pulls past the need are `+`. In a request that was cut off they're `?`, since the need isn't known.
