@@ -42,7 +42,8 @@ pub type FailedTrial<In: Owned + Copy, Out: Owned> = sweeps.FailedTrial<In, Out>
 // Requests the adaptor's outputs one at a time, and reports what each one pulled.
 //
 // The lookahead is how far the adaptor may read each source past what its answers so far needed.
-// Seeing the end of a source counts as reading one more item.
+// Seeing the end of a source counts as reading one more item. A source that's marked by
+// `free_to_read` may be read any distance ahead.
 pub fn check<A: Adaptor>(
   adaptor: A,
   sources: [Source<A.In>],
@@ -63,6 +64,11 @@ pub fn check<A: Adaptor>(
       }
   }
 
+  // The free sources are just those that were marked.
+  claim every at: Size {
+    result.free_sources.has(at) == (at < sources.size and sources[at].is_free)
+  }
+
   // Nothing is reported that didn't happen.
   spec has_to_end = limits.must_end and every source in sources { source.length() is not none }
   claim every finding in result.findings {
@@ -72,6 +78,7 @@ pub fn check<A: Adaptor>(
         report.has_ended(result.requests, finding.request),
         has_to_end and finding.request == result.requests.size - 1,
         lookahead,
+        result.free_sources,
         limits.pulls_per_request,
         finding.fault,
       )
@@ -134,11 +141,12 @@ pub fn check<A: Adaptor>(
     every finding in result.findings { finding.fault is not :no_end }
   }
 
-  // In a report that passes, no source is ever further ahead of its need than the lookahead.
+  // In a report that passes, only a marked source is ever further ahead of its need than the
+  // lookahead.
   claim if result.passed() {
     every request in result.requests {
-      every demand in request.demands {
-        demand.needed is some(needed) and demand.read - needed <= lookahead
+      every at, demand in request.demands {
+        demand.needed is some(needed) and (sources[at].is_free or demand.read - needed <= lookahead)
       }
     }
   } by {
@@ -155,7 +163,9 @@ pub fn check<A: Adaptor>(
       }
     }
 
-    report.never_too_far_ahead(result.requests, sources.size, lookahead, result.requests.size)
+    report.never_too_far_ahead(
+      result.requests, sources.size, lookahead, result.free_sources, result.requests.size,
+    )
   }
 
   experiment = Experiment(adaptor, sources, limits)
@@ -175,8 +185,19 @@ pub fn check<A: Adaptor>(
     }),
   })
 
+  var free_sources = List<Size>()
+  for at, source in sources {
+    if source.is_free { free_sources.push(at) }
+  }
+
   are_finite = sources.all(source => source.size() is not none)
-  Report(requests, lookahead, limits.pulls_per_request, limits.must_end and are_finite)
+  Report(
+    requests,
+    lookahead,
+    free_sources,
+    limits.pulls_per_request,
+    limits.must_end and are_finite,
+  )
 }
 
 // Checks the adaptor on its sources cut short and whole, with exact hints, loose hints and none.

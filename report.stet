@@ -59,6 +59,8 @@ pub data Request<Out: Owned> {
 
 pub data Report<Out: Owned> {
   lookahead: Size,
+  // The sources that were marked as free to read, which the lookahead doesn't apply to.
+  free_sources: List<Size> = [],
   requests: List<Request<Out>>,
   findings: List<Finding>,
 }
@@ -78,10 +80,12 @@ pub fn Report.chart<Out: Owned + Shown>(self) -> Text { chart.draw(self) }
 internal fn Report.new(
   take requests: List<Request<Out>>,
   lookahead: Size,
+  free_sources: [Size],
   pull_limit: Size,
   has_to_end: Bool,
 ) -> Report<Out> {
   claim identical(result.requests, old requests) and result.lookahead == lookahead
+  claim result.free_sources == free_sources
 
   // The findings are exactly the faults that the requests have.
   claim every finding in result.findings { finding.request < (old requests).size }
@@ -92,6 +96,7 @@ internal fn Report.new(
         has_ended(old requests, index),
         has_to_end and index == (old requests).size - 1,
         lookahead,
+        free_sources,
         pull_limit,
         fault,
       )
@@ -113,11 +118,11 @@ internal fn Report.new(
     invariant every finding in findings { finding.request < index }
 
     is_last_chance = has_to_end and index == requests.size - 1
-    faults = request.faults(index > end, is_last_chance, lookahead, pull_limit)
+    faults = request.faults(index > end, is_last_chance, lookahead, free_sources, pull_limit)
     findings.append(faults.map(fault => Finding { request: index, fault }))
   }
 
-  Report { lookahead, requests, findings }
+  Report { lookahead, free_sources, requests, findings }
 }
 
 fn Request.faults(
@@ -125,10 +130,12 @@ fn Request.faults(
   is_after_end: Bool,
   is_last_chance: Bool,
   lookahead: Size,
+  free_sources: [Size],
   pull_limit: Size,
 ) -> List<Fault> {
   claim every fault: Fault {
-    result.has(fault) == has_fault(self, is_after_end, is_last_chance, lookahead, pull_limit, fault)
+    result.has(fault)
+      == has_fault(self, is_after_end, is_last_chance, lookahead, free_sources, pull_limit, fault)
   }
 
   claim if result.is_empty() {
@@ -144,7 +151,10 @@ fn Request.faults(
   for source, demand in @demands {
     // An overread belongs to the request that made it, and not to the later ones that use it up.
     has_read = @pulls.any(pull => pull.source == source and pull.outcome is :item(_) | :end)
-    if has_read and demand.needed is some(needed) and demand.read - needed > lookahead {
+    if has_read
+        and demand.needed is some(needed)
+        and demand.read - needed > lookahead
+        and not free_sources.has(source) {
       faults.push(:overread(source, demand.read - needed))
     }
 
@@ -172,6 +182,7 @@ internal spec fn has_fault<Out: Owned>(
   is_after_end: Bool,
   is_last_chance: Bool,
   lookahead: Int,
+  free_sources: [Size],
   pull_limit: Int,
   fault: Fault,
 ) -> Bool {
@@ -181,6 +192,7 @@ internal spec fn has_fault<Out: Owned>(
       and demand.needed is some(needed)
       and ahead == demand.read - needed
       and ahead > lookahead
+      and not free_sources.has(source)
       and any pull in request.pulls { pull.source == source and pull.outcome is :item(_) | :end }
     :depends_on_unread(source) =>
       request.demands.get(source) is some(demand) and demand.depends_on_unread
@@ -211,13 +223,16 @@ internal proof fn never_too_far_ahead<Out: Owned>(
   requests: [Request<Out>],
   source_count: Int,
   lookahead: Size,
+  free_sources: [Size],
   count: Int,
 ) {
   require 0 <= count <= requests.size and pulls_add_up(requests, source_count)
   require every request in requests {
     every source, demand in request.demands {
       demand.needed is some(needed)
-        and (demand.read - needed <= lookahead or not request.pulls.any(pull => pull.reads(source)))
+        and (free_sources.has(source)
+          or demand.read - needed <= lookahead
+          or not request.pulls.any(pull => pull.reads(source)))
     }
   }
 
@@ -229,12 +244,13 @@ internal proof fn never_too_far_ahead<Out: Owned>(
   }
 
   claim every index in 0..count {
-    every demand in requests[index].demands {
-      demand.needed is some(needed) and demand.read - needed <= lookahead
+    every source, demand in requests[index].demands {
+      demand.needed is some(needed)
+        and (free_sources.has(source) or demand.read - needed <= lookahead)
     }
   }
 
   if count > 0 {
-    never_too_far_ahead(requests, source_count, lookahead, count - 1)
+    never_too_far_ahead(requests, source_count, lookahead, free_sources, count - 1)
   }
 }

@@ -24,6 +24,7 @@ pub type Source<Item: Owned + Copy> {
   items: Frozen<Items<Item>>,
   alternatives: Frozen<List<Item>>,
   internal readonly hint_kind: HintKind = :exact,
+  internal readonly is_free: Bool = false,
   variation: Variation<Item>? = none,
   stretch: Stretch<Item>? = none,
 }
@@ -78,6 +79,10 @@ pub fn Source.with_loose_hints(self) -> Source<Item> { @with_hints(:loose) }
 fn Source.with_hints(self, hint_kind: HintKind) -> Source<Item> {
   if @items.value is :endless(_) { self } else { Source { ..self, hint_kind } }
 }
+
+// The same source, marked as one that the adaptor may read as far ahead as it likes, whatever the
+// lookahead. The pull limit still applies if it's endless.
+pub fn Source.free_to_read(self) -> Source<Item> { Source { ..self, is_free: true } }
 
 // What the source says about its size once this many positions have been read.
 internal fn Source.size_hint(self, read: Size) -> SizeHint {

@@ -47,9 +47,9 @@ pub Eager is Adaptor {
   }
 }
 
-pub fn read_all(edit input: Input<Int>) -> List<Int> {
+pub fn read_all(edit input: Input<Int>, source: Size = 0) -> List<Int> {
   var items = List<Int>()
-  while input.pull() is some(item) { items.push(item) }
+  while input.pull(source) is some(item) { items.push(item) }
   items
 }
 
