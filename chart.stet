@@ -24,7 +24,8 @@ pub fn draw<Out: Owned + Shown>(report: Report<Out>) -> Text {
     heading: List<Text> = ["{index}", "{request.hint}", answer_text(request)]
     if request.demands.is_empty() { rows.push(heading) }
     for source, demand in request.demands {
-      marks = pull_marks(request, source, report.lookahead)
+      lookahead: Size? = if report.free_sources.has(source) { none } else { report.lookahead }
+      marks = pull_marks(request, source, lookahead)
       used.extend(marks)
       needed = if demand.needed is some(count) { "{count}" } else { "?" }
       var row: List<Text> = if source == 0 { heading } else { ["", "", ""] }
@@ -76,7 +77,8 @@ fn answer_text<Out: Owned + Shown>(request: Request<Out>) -> Text {
   }
 }
 
-fn pull_marks<Out: Owned>(request: Request<Out>, source: Size, lookahead: Size) -> List<Mark> {
+// The lookahead is none if the source is free to read.
+fn pull_marks<Out: Owned>(request: Request<Out>, source: Size, lookahead: Size?) -> List<Mark> {
   demand = request.demands[source]
   request.pulls.filter(pull => pull.source == source).map(pull => match pull.outcome {
     :item(position) => position_mark(position, demand.needed, lookahead)
@@ -86,11 +88,11 @@ fn pull_marks<Out: Owned>(request: Request<Out>, source: Size, lookahead: Size) 
   })
 }
 
-fn position_mark(position: Int, need: Size?, lookahead: Size) -> Mark {
+fn position_mark(position: Int, need: Size?, lookahead: Size?) -> Mark {
   needed = need else return :unjudged
   if position < needed {
     :needed
-  } else if position - needed < lookahead {
+  } else if lookahead is not some(most) or position - needed < most {
     :allowed
   } else {
     :overread

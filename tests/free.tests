@@ -1,6 +1,6 @@
 // Sources that are marked as free to read.
 
-import laziness { Adaptor, CutOff, Finding, Input, SizeHint, Source, check }
+import laziness { Adaptor, CutOff, Finding, Input, Limits, SizeHint, Source, check }
 import ./samples { Eager, Forward, needs, read_all, wide_counting, wide_numbers }
 
 // Reads all of source 1, and pairs each item of source 0 with each of those. If it's greedy, it
@@ -113,4 +113,40 @@ test "an endless source may be marked, but the pull limit still applies" {
   source = each(endless, endless.with_loose_hints(), endless.without_hints())
   expect check(Buffer {}, [source]).passed()
   expect check(Eager {}, [source]).findings == [Finding { request: 0, fault: :cut_off(1000) }]
+}
+
+test "a free source's pulls past the need are drawn as lookahead, with no advice" {
+  limits = Limits { requests: 1, must_end: false }
+  expect check(Product {}, marking([1]), limits: limits).chart() == """
+    request  hint       answer  source  read  needed  pulls
+          0  0 or more  (1, 7)       0     1       1  #
+                                     1     4       1  #+++
+    # needed   + lookahead
+
+    Passed. The run stopped before the adaptor's end.
+    """
+  expect check(Product {}, marking([1])).chart().lines().last_items(3)
+    == ["# needed   + lookahead", "", "Passed."]
+  expect check(Buffer {}, [one_to_six().free_to_read()], each(0, 2, 9))
+    .chart()
+    .lines()[1]
+    .ends_with(" #++++++")
+}
+
+test "an overread of the other source is still drawn, with its advice" {
+  lines = check(greedy_product, marking([1])).chart().lines().map(line => "{line}")
+  expect lines[1].ends_with(" #!!") and lines[2].ends_with(" #+++")
+  expect lines.last_items(5) == [
+    "# needed   + lookahead   ! overread",
+    "",
+    "Request 0 read 2 more of source 0 than was shown to be needed.",
+    "If the pulls marked ! were needed, give the source an alternative that shows it.",
+    "Failed, with 1 finding.",
+  ]
+}
+
+test "a free source's other pulls are drawn as they were" {
+  (empty, endless) = (wide_numbers([]), wide_counting())
+  expect check(Forward {}, [empty.free_to_read()]).chart() == check(Forward {}, [empty]).chart()
+  expect check(Eager {}, [endless.free_to_read()]).chart() == check(Eager {}, [endless]).chart()
 }
