@@ -183,7 +183,12 @@ internal fn Source.cut_to(self, length: Size?, hint_kind: HintKind) -> Source<It
 
   if length is some(count) and length != @size() {
     items = List.filled_by(count, position => @item(position))
-    Source { items: Frozen.of(:listed(items)), alternatives: @alternatives, hint_kind }
+    Source {
+      items: Frozen.of(:listed(items)),
+      alternatives: @alternatives,
+      hint_kind,
+      is_free: @is_free,
+    }
   } else {
     @with_hints(hint_kind)
   }
@@ -274,8 +279,8 @@ internal spec fn Source.hints_like(self, other: Source<Item>) -> Bool {
   every read: Size { @size_hint(read) == other.size_hint(read) }
 }
 
-// Whether this source has another's first items and its alternatives, with this length and kind of
-// hints. With no length, it has all of the other's items.
+// Whether this source has another's first items, its alternatives and its mark, with this length
+// and kind of hints. With no length, it has all of the other's items.
 internal spec fn Source.is_cut_from(
   self,
   whole: Source<Item>,
@@ -283,6 +288,7 @@ internal spec fn Source.is_cut_from(
   kind: HintKind,
 ) -> Bool {
   identical(@alternatives, whole.alternatives)
+    and @is_free == whole.is_free
     and if length is some(count) {
       @length() == count
         and @hint_kind == kind

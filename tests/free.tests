@@ -1,7 +1,7 @@
 // Sources that are marked as free to read.
 
-import laziness { Adaptor, CutOff, Finding, Input, Limits, SizeHint, Source, check }
-import ./samples { Eager, Forward, needs, read_all, wide_counting, wide_numbers }
+import laziness { Adaptor, CutOff, Finding, Input, Limits, SizeHint, Source, check, sweep }
+import ./samples { Eager, Forward, from_one, needs, one_to, read_all, wide_numbers }
 
 // Reads all of source 1, and pairs each item of source 0 with each of those. If it's greedy, it
 // reads all of source 0 at the start too.
@@ -75,10 +75,8 @@ Buffer is Adaptor {
   }
 }
 
-fn one_to_six() -> Source<Int> { wide_numbers([1, 2, 3, 4, 5, 6]) }
-
 test "marking a source twice is the same as once" {
-  once = one_to_six().free_to_read()
+  once = one_to(6).free_to_read()
   expect check(Buffer {}, [once]).passed()
   expect check(Buffer {}, [once.free_to_read()]) == check(Buffer {}, [once])
 }
@@ -109,7 +107,7 @@ test "a pull after a free source's end is still reported" {
 }
 
 test "an endless source may be marked, but the pull limit still applies" {
-  endless = wide_counting().free_to_read()
+  endless = from_one().free_to_read()
   source = each(endless, endless.with_loose_hints(), endless.without_hints())
   expect check(Buffer {}, [source]).passed()
   expect check(Eager {}, [source]).findings == [Finding { request: 0, fault: :cut_off(1000) }]
@@ -127,7 +125,7 @@ test "a free source's pulls past the need are drawn as lookahead, with no advice
     """
   expect check(Product {}, marking([1])).chart().lines().last_items(3)
     == ["# needed   + lookahead", "", "Passed."]
-  expect check(Buffer {}, [one_to_six().free_to_read()], each(0, 2, 9))
+  expect check(Buffer {}, [one_to(6).free_to_read()], each(0, 2, 9))
     .chart()
     .lines()[1]
     .ends_with(" #++++++")
@@ -146,7 +144,27 @@ test "an overread of the other source is still drawn, with its advice" {
 }
 
 test "a free source's other pulls are drawn as they were" {
-  (empty, endless) = (wide_numbers([]), wide_counting())
+  (empty, endless) = (wide_numbers([]), from_one())
   expect check(Forward {}, [empty.free_to_read()]).chart() == check(Forward {}, [empty]).chart()
   expect check(Eager {}, [endless.free_to_read()]).chart() == check(Eager {}, [endless]).chart()
+}
+
+test "a source keeps its mark in every trial of a sweep" {
+  rights = one_to(6).free_to_read()
+  expect sweep(Product {}, [one_to(6), rights]).chart() == "Passed 441 trials."
+  expect sweep(Product {}, [from_one(), rights]).chart() == "Passed 588 trials."
+  expect sweep(Buffer {}, [from_one().free_to_read()]).chart() == "Passed 28 trials."
+}
+
+test "a sweep finds a product that swallows both sources, and its sources can be checked again" {
+  swept = sweep(greedy_product, marking([1]))
+  expect swept.chart().lines()[..3] == [
+    "Failed after 37 trials.",
+    "Source 0: 1 item, exact hints.",
+    "Source 1: 1 item, exact hints.",
+  ]
+
+  failure = swept.failure else panic("it passed")
+  expect failure.report.findings == [Finding { request: 0, fault: :overread(0, 1) }]
+  expect check(greedy_product, failure.sources) == failure.report
 }

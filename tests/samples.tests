@@ -13,7 +13,13 @@ pub fn wide_numbers(items: [Int]) -> Source<Int> { Source.finite(items, wide_alt
 
 pub fn wide_counting() -> Source<Int> { Source.endless(position_itself, wide_alternatives) }
 
+pub fn one_to(last: Size) -> Source<Int> { wide_numbers(List.filled_by(last, counting_number)) }
+
+pub fn from_one() -> Source<Int> { Source.endless(counting_number, wide_alternatives) }
+
 fn position_itself(position: Size) -> Int { position }
+
+fn counting_number(position: Size) -> Int { position + 1 }
 
 pub fn needs<Out: Owned>(report: Report<Out>, source: Size = 0) -> List<Size?> {
   report.requests.map(request => request.demands[source].needed)

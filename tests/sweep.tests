@@ -1,13 +1,7 @@
 // Sweeps that find what a check of the given sources misses.
 
 import laziness { Adaptor, CutOff, Finding, Input, Limits, SizeHint, Source, Sweep, check, sweep }
-import ./samples { EndlessChunks, Identity, Take, Zip, read_all, wide_numbers }
-
-fn counting_number(position: Size) -> Int { position + 1 }
-
-fn one_to(last: Size) -> Source<Int> { wide_numbers(List.filled_by(last, counting_number)) }
-
-fn from_one() -> Source<Int> { Source.endless(counting_number, [0, 1, -5, 1000]) }
+import ./samples { EndlessChunks, Identity, Take, Zip, from_one, one_to, read_all, wide_numbers }
 
 fn two_pairs() -> List<Source<Int>> { [wide_numbers([1, 2]), wide_numbers([7, 8])] }
 
