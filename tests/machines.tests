@@ -99,6 +99,7 @@ pub data Tape {
   items: List<Int>,
   is_endless: Bool = false,
   hints: HintKind = :exact,
+  is_free: Bool = false,
   // The size that its hints go by, if the model has changed its own and kept them.
   hinted_size: Int? = none,
 }
@@ -108,6 +109,10 @@ pub fn Tape.get(self, position: Int) -> Int? {
 }
 
 pub fn Tape.source(self) -> Source<Int> {
+  if @is_free { @unmarked_source().free_to_read() } else { @unmarked_source() }
+}
+
+fn Tape.unmarked_source(self) -> Source<Int> {
   if @is_endless { return Source.endless(endless_item(_, self), [0, 1]) }
   finite = Source.finite(@items, [0, 1])
   match @hints {
@@ -132,6 +137,11 @@ pub fn random_tape(edit rng: random.Rng) -> Tape {
 pub fn random_loose_tape(edit rng: random.Rng) -> Tape {
   tape = random_tape(edit rng)
   if tape.is_endless or rng.below(4) == 0 { tape } else { Tape { ..tape, hints: :loose } }
+}
+
+// The same tapes, about half of which are free to read.
+pub fn with_random_marks(edit rng: random.Rng, tapes: [Tape]) -> List<Tape> {
+  tapes.map(tape => Tape { ..tape, is_free: rng.below(2) == 0 })
 }
 
 pub const bit_lists = bit_lists_up_to(longest_input)

@@ -7,7 +7,7 @@ import laziness {
 import random
 import ./machines {
   Machine, Tape, bit_lists, longer_bit_lists, longest_input, random_loose_tape, random_machine,
-  random_tape,
+  random_tape, with_random_marks,
 }
 
 const request_limit = 6
@@ -248,7 +248,13 @@ fn expect_true_demand(
   expect demand.depends_on_unread == depends_on_unread(machine, turns, tapes, source)
 }
 
-fn expected_faults(run: [Turn], request: Int, demands: [Demand], lookahead: Size) -> List<Fault> {
+fn expected_faults(
+  tapes: [Tape],
+  run: [Turn],
+  request: Int,
+  demands: [Demand],
+  lookahead: Size,
+) -> List<Fault> {
   turn = run[request]
   count = run[request..].find_where(later => later.answer is not :item(_)) else (run.size - request)
   is_exact = run.get(request + count)?.answer == :done
@@ -268,7 +274,10 @@ fn expected_faults(run: [Turn], request: Int, demands: [Demand], lookahead: Size
   for source, demand in demands {
     has_moved = turn.read[source] > (run.get(request - 1)?.read[source] else 0)
     ahead = demand.read - (demand.needed else demand.read)
-    if has_moved and ahead > lookahead { faults.push(:overread(source, ahead)) }
+    if has_moved and ahead > lookahead and not tapes[source].is_free {
+      faults.push(:overread(source, ahead))
+    }
+
     if demand.depends_on_unread { faults.push(:depends_on_unread(source)) }
     late = turn.pulls.count(pull => pull.source == source and pull.outcome is :after_end)
     if late > 0 { faults.push(:pull_after_end(source, late)) }
@@ -290,10 +299,11 @@ fn expect_same_as_model(machine: Machine, tapes: [Tape], lookahead: Size, must_e
     expect request.demands.size == tapes.size
     for source, demand in request.demands {
       expect_true_demand(machine, tapes, run, index, source, demand)
+      if tapes[source].is_free { continue }
       most_ahead = max(most_ahead, demand.read - (demand.needed else demand.read))
     }
 
-    faults = expected_faults(run, index, request.demands, lookahead)
+    faults = expected_faults(tapes, run, index, request.demands, lookahead)
     findings += faults.map(fault => Finding { request: index, fault })
   }
 
@@ -334,6 +344,27 @@ test "the reports on several sources with loose hints agree with the model" {
     tapes = List.filled_by(sources, _ => random_loose_tape(edit rng))
     machine = random_machine(edit rng, sources).asking_for_hints(sources)
     expect_same_as_model(machine, tapes, rng.below(3), must_end: true)
+  }
+}
+
+test "marks take away the overreads of their own sources, and change nothing else" {
+  sources = each(1..=3)
+  var rng = random.new(each(0..10))
+  for _ in 0..200 {
+    plain = List.filled_by(sources, _ => {
+      if rng.below(3) == 0 { random_loose_tape(edit rng) } else { random_tape(edit rng) }
+    })
+
+    marked = with_random_marks(edit rng, plain)
+    (machine, lookahead) = (random_machine(edit rng, sources), rng.below(2))
+    expect_same_as_model(machine, marked, lookahead, must_end: true)
+
+    before = check(machine, plain.map(tape => tape.source()), lookahead, small_limits)
+    after = check(machine, marked.map(tape => tape.source()), lookahead, small_limits)
+    expect after.requests == before.requests
+    expect after.findings == before.findings.filter(finding => {
+      finding.fault is not :overread(source, _) or not marked[source].is_free
+    })
   }
 }
 

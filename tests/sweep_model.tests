@@ -2,7 +2,9 @@
 
 import laziness { Adaptor, CutOff, HintKind, Input, Limits, check, sweep }
 import random
-import ./machines { Tape, longest_input, random_loose_tape, random_machine, random_tape }
+import ./machines {
+  Tape, longest_input, random_loose_tape, random_machine, random_tape, with_random_marks,
+}
 
 const hint_kinds: List<HintKind> = [:exact, :loose, :absent]
 
@@ -19,7 +21,8 @@ fn Tape.all_forms(self, swept_items: Size) -> List<Tape> {
   }
 
   if not @is_endless { lists.push(@items) }
-  var forms = lists.flat_map(items => hint_kinds.map(hints => Tape { items, hints }))
+  var forms =
+    lists.flat_map(items => hint_kinds.map(hints => Tape { items, hints, is_free: @is_free }))
   if @is_endless { forms.push(self) }
   forms
 }
@@ -72,7 +75,7 @@ fn random_tapes(edit rng: random.Rng, count: Size) -> List<Tape> {
 }
 
 test "sweeps of made-up adaptors agree with the model" {
-  sources = each(1..=2)
+  (sources, has_marks) = (each(1..=2), each(false, true))
   var rng = random.new(each(0..5))
   for _ in 0..100 {
     limits = Limits {
@@ -85,7 +88,9 @@ test "sweeps of made-up adaptors agree with the model" {
     }
 
     machine = random_machine(edit rng, sources)
-    expect_same_as_model(machine, random_tapes(edit rng, sources), rng.below(3), limits)
+    var tapes = random_tapes(edit rng, sources)
+    if has_marks { tapes = with_random_marks(edit rng, tapes) }
+    expect_same_as_model(machine, tapes, rng.below(3), limits)
   }
 }
 
