@@ -16,11 +16,16 @@ pub type Experiment<A: Adaptor> {
 // A request that a varied run answered differently, and how far that run had read each source.
 type Change { request: Size, read: List<Size> }
 
-pub fn Experiment.new(adaptor: A, sources: [Source<A.In>], limits: Limits) -> Experiment<A> {
-  claim identical(result.sources, sources)
-    and identical(result.steps, record(adaptor, sources, limits))
+pub fn Experiment.new(
+  adaptor: A,
+  take sources: List<Source<A.In>>,
+  limits: Limits,
+) -> Experiment<A> {
+  claim identical(result.sources, old sources)
+    and identical(result.steps, record(adaptor, old sources, limits))
 
-  Experiment { adaptor, sources, limits, steps: record(adaptor, sources, limits) }
+  steps = record(adaptor, sources, limits)
+  Experiment { adaptor, sources, limits, steps }
 }
 
 // For each request that was answered, how many positions of a source the answers up to it needed.

@@ -51,7 +51,8 @@ pub fn check<A: Adaptor>(
   limits: Limits = Limits {},
 ) -> Report<A.Out> {
   // The report is of the recorded run, and of what varying each source showed.
-  spec tried = Experiment(adaptor, sources, limits)
+  spec unmarked = sources.map(source => source.unmarked())
+  spec tried = Experiment(adaptor, unmarked, limits)
   claim result.requests.size == tried.steps.size
   claim every index, request in result.requests {
     step = tried.steps[index]
@@ -64,7 +65,8 @@ pub fn check<A: Adaptor>(
       }
   }
 
-  // The free sources are just those that were marked.
+  // Marks make no difference to what's observed, and the free sources are just the marked ones.
+  claim identical(result.requests, observe(adaptor, unmarked, limits))
   claim every at: Size {
     result.free_sources.has(at) == (at < sources.size and sources[at].is_free)
   }
@@ -84,6 +86,23 @@ pub fn check<A: Adaptor>(
       )
   }
 
+  // Nor is any fault left out.
+  claim every index, request in result.requests {
+    every fault: Fault {
+      if report.has_fault(
+        request,
+        report.has_ended(result.requests, index),
+        has_to_end and index == result.requests.size - 1,
+        lookahead,
+        result.free_sources,
+        limits.pulls_per_request,
+        fault,
+      ) {
+        result.has(index, fault)
+      }
+    }
+  }
+
   // Each source is only moved on by the pulls that are charged to the request.
   claim report.pulls_add_up(result.requests, sources.size)
 
@@ -91,6 +110,11 @@ pub fn check<A: Adaptor>(
   claim every index, request in result.requests {
     is_reported = result.has(index, :cut_off(limits.pulls_per_request))
     input.keeps_limit(request.pulls, is_reported, sources, limits.pulls_per_request)
+  } by {
+    prove every at, source in sources { unmarked[at].length() == source.length() }
+    spec is_cut_off = request.answer is :cut_off
+    prove input.keeps_limit(request.pulls, is_cut_off, unmarked, limits.pulls_per_request)
+    prove input.keeps_limit(request.pulls, is_cut_off, sources, limits.pulls_per_request)
   }
 
   // Every hint is set against the items that followed it, and is reported exactly when it's false.
@@ -168,23 +192,8 @@ pub fn check<A: Adaptor>(
     )
   }
 
-  experiment = Experiment(adaptor, sources, limits)
-  needs = List.filled_by(sources.size, index => experiment.needs(index))
-  dependent = List.filled_by(sources.size, index => experiment.dependent_requests(index))
-  steps = experiment.steps
-  followed = run.items_followed(steps)
-  requests = List.filled_by(steps.size, index => Request {
-    hint: steps[index].hint,
-    followed: followed[index],
-    answer: steps[index].answer,
-    pulls: steps[index].pulls,
-    demands: List.filled_by(sources.size, at => Demand {
-      read: steps[index].read[at],
-      needed: needs[at].get(index),
-      depends_on_unread: dependent[at].has(index),
-    }),
-  })
-
+  // The runs never see a mark, so it can only change how they're judged.
+  requests = observe(adaptor, sources.map(source => source.unmarked()), limits)
   var free_sources = List<Size>()
   for at, source in sources {
     if source.is_free { free_sources.push(at) }
@@ -198,6 +207,31 @@ pub fn check<A: Adaptor>(
     limits.pulls_per_request,
     limits.must_end and are_finite,
   )
+}
+
+// Records a run, and varies each source to see what the answers needed.
+fn observe<A: Adaptor>(
+  adaptor: A,
+  take sources: List<Source<A.In>>,
+  limits: Limits,
+) -> List<Request<A.Out>> {
+  count = sources.size
+  experiment = Experiment(adaptor, sources, limits)
+  needs = List.filled_by(count, index => experiment.needs(index))
+  dependent = List.filled_by(count, index => experiment.dependent_requests(index))
+  steps = experiment.steps
+  followed = run.items_followed(steps)
+  List.filled_by(steps.size, index => Request {
+    hint: steps[index].hint,
+    followed: followed[index],
+    answer: steps[index].answer,
+    pulls: steps[index].pulls,
+    demands: List.filled_by(count, at => Demand {
+      read: steps[index].read[at],
+      needed: needs[at].get(index),
+      depends_on_unread: dependent[at].has(index),
+    }),
+  })
 }
 
 // Checks the adaptor on its sources cut short and whole, with exact hints, loose hints and none.

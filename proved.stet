@@ -52,3 +52,36 @@ pub fn sweep_any(
 ) -> Sweep<Int, Int> {
   sweep(adaptor, sources, lookahead, limits)
 }
+
+// What comes of marking any of the sources as free to read.
+pub proof fn marks_only_excuse_their_own_sources(
+  adaptor: AnyAdaptor,
+  sources: [Source<Int>],
+  marked: [Source<Int>],
+  lookahead: Size,
+  limits: Limits,
+) {
+  require marked.size == sources.size
+  require every at, source in sources {
+    identical(marked[at], source) or identical(marked[at], source.free_to_read())
+  }
+
+  // No answer, pull or need changes, and no finding is added.
+  claim if check(adaptor, sources, lookahead, limits) returns before
+      and check(adaptor, marked, lookahead, limits) returns after {
+    identical(after.requests, before.requests)
+      and every finding in after.findings { before.findings.has(finding) }
+  }
+
+  // The findings that go are just the marked sources' own overreads.
+  claim if check(adaptor, sources, lookahead, limits) returns before
+      and check(adaptor, marked, lookahead, limits) returns after {
+    every finding in before.findings {
+      after.findings.has(finding)
+        == (finding.fault is not :overread(at, _) or not after.free_sources.has(at))
+    }
+  }
+
+  prove identical(marked.map(source => source.unmarked()), sources.map(source => source.unmarked()))
+  prove every at, source in sources { marked[at].length() == source.length() }
+}

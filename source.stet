@@ -77,12 +77,25 @@ pub fn Source.without_hints(self) -> Source<Item> { @with_hints(:absent) }
 pub fn Source.with_loose_hints(self) -> Source<Item> { @with_hints(:loose) }
 
 fn Source.with_hints(self, hint_kind: HintKind) -> Source<Item> {
+  claim result.is_free == @is_free
+
   if @items.value is :endless(_) { self } else { Source { ..self, hint_kind } }
 }
 
 // The same source, marked as one that the adaptor may read as far ahead as it likes, whatever the
 // lookahead. The pull limit still applies if it's endless.
-pub fn Source.free_to_read(self) -> Source<Item> { Source { ..self, is_free: true } }
+pub fn Source.free_to_read(self) -> Source<Item> {
+  claim result.is_free
+
+  Source { ..self, is_free: true }
+}
+
+internal fn Source.unmarked(self) -> Source<Item> {
+  // Only the mark is lost.
+  claim not result.is_free and identical(Source { ..result, is_free: @is_free }, self)
+
+  Source { ..self, is_free: false }
+}
 
 // What the source says about its size once this many positions have been read.
 internal fn Source.size_hint(self, read: Size) -> SizeHint {
