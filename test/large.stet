@@ -36,6 +36,14 @@ fn main() {
     panic("the eager adaptor's overread wasn't found")
   }
 
+  if not check(Buffered { room: 1 << 40 }, [numbers(1000).free_to_read()]).passed() {
+    panic("the eager adaptor didn't pass on a source that's free to read")
+  }
+
+  if not sweep(Buffered { room: 4 }, [numbers(100_000).free_to_read()]).passed() {
+    panic("the buffer didn't pass its sweep of a source that's free to read")
+  }
+
   limits = Limits { pulls_per_request: 1_000_000 }
   endless = check(Buffered { room: 1 << 40 }, [Source.endless(position_itself, [-1])], 0, limits)
   if endless.findings != [Finding { request: 0, fault: :cut_off(1_000_000) }] {
