@@ -76,7 +76,7 @@ The result has `passed()` and the number of `trials`. If one failed, `failure` h
 **What it doesn't try.** A trial's source always has the first items of yours. A sweep doesn't try other items or another order, a length between `swept_items` and the whole, a source longer than yours, or hints that are more than one out. Nor does it change the lookahead or the limits.
 
 ## Lookahead and alternatives
-`read` and `needed` are running totals, in which a source's end counts as one more item. An item is *needed* once changing the source from there on changes an answer that has been given. The *lookahead* is how far `read` may be ahead of `needed`, for each source. So a filter or a sort has none, and a buffer of four has three.
+`read` and `needed` are running totals, in which a source's end counts as one more item. An item is *needed* once changing the source from there on changes an answer that has been given. The *lookahead* is how far `read` may be ahead of `needed`, for each source that isn't marked as free to read. So a filter or a sort has none, and a buffer of four has three.
 
 The package varies a source by ending it early, by replacing an item and by adding items. It can't make up values, so **give each source one alternative of every kind that your adaptor tells apart**: one that a filter keeps and one that it drops, or a very small one for a sort. With too few, a pull that was needed can be reported as an overread. The adaptor has to accept the alternatives at any position.
 
@@ -86,13 +86,34 @@ With several sources, one is varied at a time. The others may go on differently 
 
 | Finding | What the request did |
 |-|-|
-| `:overread` | It read further past the need than the lookahead allows. |
+| `:overread` | It read further past the need than the lookahead allows, in a source that isn't free to read. |
 | `:cut_off` | It went over the pull limit, on an endless source or one that had ended. The run stops there. |
 | `:false_hint` | It came after a hint that doesn't fit the items that followed. If the run stopped early, the items that were seen are a lower bound. |
 | `:pull_after_end` | It pulled on a source that had already said that it had ended. |
 | `:item_after_end` | It gave an item after the adaptor had said that it was done. |
 | `:depends_on_unread` | Its answer changed with input that it never pulled, which it can only learn about from `input.size_hint()`. |
 | `:no_end` | It was the last one allowed, and the adaptor hadn't ended, though no source is endless. |
+
+## Sources that are free to read
+Some adaptors read one source in full by design. A product, a join or a set difference takes in all of its second source, and then goes lazily through its first. A lookahead as long as the second would cover the first too, so mark the second with `free_to_read()` instead.
+
+```stet
+lefts = Source.finite([1, 2], alternatives: [0])
+rights = Source.finite([7, 8, 9], alternatives: [0])
+report = check(Product {}, [lefts, rights.free_to_read()], lookahead: 0)
+```
+Its chart begins like this, and it passes.
+```text
+request  hint       answer  source  read  needed  pulls
+      0  0 or more  (1, 7)       0     1       1  #
+                                 1     4       1  #+++
+```
+The adaptor may take a free source's items as early as it likes, and see its end. The lookahead applies to the other sources, so a product that swallowed `lefts` too would still fail. You may mark any number of sources, but **only mark one that the adaptor is meant to read ahead in**, since its laziness is then not checked. A sort needs no mark, because its first answer needs all of its input.
+
+- The report still has a free source's `read` and `needed`, and lists it in `free_sources`. Its pulls past the need are drawn as `+`.
+- Hints, dependence and endings are judged as before. So is the pull limit, so an adaptor that tries to read all of an endless source is cut off, marked or not.
+- A source keeps its mark when its kind of hints is changed, and in every trial of a sweep.
+- A product gives more items than it reads, so on longer sources it needs more `requests`.
 
 ## Ending
 If no source is endless, the adaptor has to say that it's done before it has used up its `requests`, whether that's the default or your own number. Otherwise the last request gets `:no_end`, which is the report's last finding. A run that was cut off doesn't get it, and nor does a run of no requests.
@@ -120,7 +141,7 @@ Pass `limits: Limits { … }` to change these.
 | `must_end` | true | Whether it's a fault to use up the requests without ending, if no source is endless. |
 | `swept_items` | 8 | The longest that a sweep cuts a source to. |
 
-A lazy adaptor that holds only a few items takes under a second on 100,000, and one with a buffer of 64 takes about three. For one that overreads its whole source, remembers all that it has seen, or calls `input.size_hint()` in `next`, the time grows with the square of the source's length, so keep that to a few thousand. If it asks for the loose hints of many sources, and can read them all to their ends without changing an answer, the time can triple with each one.
+A lazy adaptor that holds only a few items takes under a second on 100,000, and one with a buffer of 64 takes about three. For one that overreads its whole source, remembers all that it has seen, or calls `input.size_hint()` in `next`, the time grows with the square of the source's length, so keep that to a few thousand. That holds for a source that's free to read too, since its need is still found: a product with 3,000 items there takes a few seconds, and with 10,000 half a minute. If it asks for the loose hints of many sources, and can read them all to their ends without changing an answer, the time can triple with each one.
 
 A pull is the only place where an adaptor can be stopped, so one that loops without pulling hangs the check. One that catches `CutOff` is still reported, but if it does so 10,000 times in a request and pulls again, the check panics. A panic in the adaptor ends the check too.
 
@@ -129,15 +150,16 @@ These are proved of `check`, for any number of sources, finite or endless.
 - **Pulls.** Each pull adds exactly one record to the current request, and the adaptor gets the item that the record names. No position is skipped or served twice, and a source only moves on by the pulls that are charged to a request.
 - **The limit.** No request gets more pulls than its limit on endless or ended sources. A cut-off is reported exactly when a request tried for one more. The run stops there, and otherwise makes just the requests that the limits ask for.
 - **Hints.** The adaptor's `size_hint` is told each source's own hint, which is exact, loose or promises nothing. A source's hint is always honest, however that source was varied. The items that followed the adaptor's hint are counted correctly, and it's reported as false exactly when no count that fits what was seen would meet it.
-- **Lookahead.** In a report that passes, no source is ever read further past its need than the lookahead. A need is never made up: behind each is a varied run that changed one of the answers so far. In that run the source differs only from the needed position on, and the other sources agree with all that the adaptor had learned of them by that answer, from pulls or from hints.
+- **Lookahead.** In a report that passes, no source is ever read further past its need than the lookahead, unless it's marked as free to read. A need is never made up: behind each is a varied run that changed one of the answers so far. In that run the source differs only from the needed position on, and the other sources agree with all that the adaptor had learned of them by that answer, from pulls or from hints.
+- **Marks.** Marking sources as free to read changes no answer, pull or need, and adds no finding. It takes away the overreads of those sources, and no other finding. A change of hints keeps the mark.
 - **Endings.** Every pull after a source's end is reported, with its request, its source and how many there were, apart from one that goes over the limit, which is reported as the cut-off. Every item after the adaptor's own end is reported too.
 - **Not ending.** If `must_end` is true, no source is endless and `requests` isn't 0, a report only passes if the adaptor said that it was done. `:no_end` is reported exactly when those hold and every request gave an item, and only on the last request. So an adaptor that said that it was done never gets it.
 - **Dependence.** It's only reported if a varied run gave another answer, though neither run had read the part that was changed.
-- **Findings.** They're exactly the faults that `report.requests` shows, given the lookahead, the limits and whether a source is endless. They have the right numbers.
+- **Findings.** They're exactly the faults that `report.requests` shows, given the lookahead, the marks, the limits and whether a source is endless. They have the right numbers.
 
 These are proved of `sweep`.
 - **Passing.** It only passes if a check passes on every one of its trials, and on the sources as you gave them.
-- **Failing.** A failure is one of the trials, and every trial before it passes. Its sources have your first items and alternatives, and the finite ones have the lengths and hints that it says. Checking them again fails, with the same report.
+- **Failing.** A failure is one of the trials, and every trial before it passes. Its sources have your first items, alternatives and marks, and the finite ones have the lengths and hints that it says. Checking them again fails, with the same report.
 - **Trials.** Each step goes to the very next trial in the order, and `trials` is the number of checks that were made.
 
 The proofs are about checks and sweeps that return, with `Int` items and outputs. They're made for the adaptor in proved.stet, whose pulls, answers and hints are any functions of what it has seen. A report is about the sources that you gave, and says nothing about others.
@@ -145,9 +167,9 @@ The proofs are about checks and sweeps that return, with `Int` items and outputs
 ## What's only tested
 - That the search finds a need or a dependence that's there. A missed need is reported as an overread. If several other sources gain an item at once, each gains the alternative at the same place in its list, and other mixtures aren't tried. A dependence isn't found if it only shows when a source has more than `varied_items` extra items, or when two sources change size together.
 - That a varied run, which carries on from a copy of the adaptor partway through, goes as it would have from the top.
-- That a `Source` holds the items that you gave it, that each recorded answer is what `next` returned, and that varied runs have the same limits.
+- That a `Source` holds the items that you gave it and starts with no mark, that each recorded answer is what `next` returned, and that varied runs have the same limits.
 - The order of the findings, other types of item, outputs with a NaN, the charts and the speed.
 
-The reports on 21,000 made-up adaptors are compared with a plain model, which starts every run from the top and tries every short continuation of the input. They have one to three sources, which may be endless, or give loose hints or none, and 15,000 are checked with `must_end` both true and false. On 18,000 more, stopping the run early changes no need or dependence. And 1,200 sweeps are compared with a model that lists all the trials and sorts them.
+The reports on 27,000 made-up adaptors are compared with a plain model, which starts every run from the top and tries every short continuation of the input. They have one to three sources, which may be endless, or give loose hints or none. Of those, 15,000 are checked with `must_end` both true and false, and 6,000 with sources marked at random. On 18,000 more, stopping the run early changes no need or dependence. And 2,200 sweeps are compared with a model that lists all the trials and sorts them.
 
 A pull on a source that doesn't exist, or a source with no alternatives, is checked at run time and causes a panic.
