@@ -147,29 +147,29 @@ A pull is the only place where an adaptor can be stopped, so one that loops with
 
 ## What's proved
 These are proved of `check`, for any number of sources, finite or endless.
-- **Pulls.** Each pull adds exactly one record to the current request, and the adaptor gets the item that the record names. No position is skipped or served twice, and a source only moves on by the pulls that are charged to a request.
+- **Pulls.** Each pull is charged to exactly one request, and the adaptor gets the item that was recorded for it. No item is skipped or served twice, and only a pull moves a source on.
 - **The limit.** No request gets more pulls than its limit on endless or ended sources. A cut-off is reported exactly when a request tried for one more. The run stops there, and otherwise makes just the requests that the limits ask for.
-- **Hints.** The adaptor's `size_hint` is told each source's own hint, which is exact, loose or promises nothing. A source's hint is always honest, however that source was varied. The items that followed the adaptor's hint are counted correctly, and it's reported as false exactly when no count that fits what was seen would meet it.
-- **Lookahead.** In a report that passes, no source is ever read further past its need than the lookahead, unless it's marked as free to read. A need is never made up: behind each is a varied run that changed one of the answers so far. In that run the source differs only from the needed position on, and the other sources agree with all that the adaptor had learned of them by that answer, from pulls or from hints.
+- **Hints.** The adaptor's `size_hint` is told each source's own hint, which is exact, loose or promises nothing. A source's hint is always honest, however that source was varied. The adaptor's hint is reported as false exactly when it doesn't fit the number of items that followed. If the run stopped early, that means that it fits neither the number seen nor any larger one.
+- **Lookahead.** In a report that passes, no source is ever read further past its need than the lookahead, unless it's marked as free to read. A need is never made up: behind each is a varied run that changed one of the answers so far. In that run the source differs only from the needed position on, and the other sources agree with all that the adaptor had learned of them by that answer, from pulls or from hints. It isn't proved that a lazy adaptor passes, since a need can be missed.
 - **Marks.** Marking sources as free to read changes no answer, pull or need, and adds no finding. It takes away the overreads of those sources, and no other finding. A change of hints keeps the mark.
 - **Endings.** Every pull after a source's end is reported, with its request, its source and how many there were, apart from one that goes over the limit, which is reported as the cut-off. Every item after the adaptor's own end is reported too.
 - **Not ending.** If `must_end` is true, no source is endless and `requests` isn't 0, a report only passes if the adaptor said that it was done. `:no_end` is reported exactly when those hold and every request gave an item, and only on the last request. So an adaptor that said that it was done never gets it.
-- **Dependence.** It's only reported if a varied run gave another answer, though neither run had read the part that was changed.
+- **Dependence.** It's only reported if a varied run gave another answer, though neither run had read the part that was changed. It isn't proved that an adaptor that passes has none.
 - **Findings.** They're exactly the faults that `report.requests` shows, given the lookahead, the marks, the limits and whether a source is endless. They have the right numbers.
 
 These are proved of `sweep`.
 - **Passing.** It only passes if a check passes on every one of its trials, and on the sources as you gave them.
 - **Failing.** A failure is one of the trials, and every trial before it passes. Its sources have your first items, alternatives and marks, and the finite ones have the lengths and hints that it says. Checking them again fails, with the same report.
-- **Trials.** Each step goes to the very next trial in the order, and `trials` is the number of checks that were made.
+- **Trials.** They're listed in the order given above, with none left out or repeated, and `trials` is the number of checks that were made.
 
 The proofs are about checks and sweeps that return, with `Int` items and outputs. They're made for the adaptor in proved.stet, whose pulls, answers and hints are any functions of what it has seen. A report is about the sources that you gave, and says nothing about others.
 
 ## What's only tested
-- That the search finds a need or a dependence that's there. A missed need is reported as an overread. If several other sources gain an item at once, each gains the alternative at the same place in its list, and other mixtures aren't tried. A dependence isn't found if it only shows when a source has more than `varied_items` extra items, or when two sources change size together.
+- That the search finds a need or a dependence that's there. A missed need is reported as an overread. That can happen even with an alternative of every kind, since they aren't tried in every order. If several other sources gain an item at once, each gains the alternative at the same place in its list, and other mixtures aren't tried. A dependence isn't found if it only shows when a source has more than `varied_items` extra items, or when two sources change size together.
 - That a varied run, which carries on from a copy of the adaptor partway through, goes as it would have from the top.
-- That a `Source` holds the items that you gave it and starts with no mark, that each recorded answer is what `next` returned, and that varied runs have the same limits.
+- That a `Source` has the items and the kind of hints that you gave it and starts with no mark, that each recorded answer is what `next` returned, and that varied runs have the same limits.
 - The order of the findings, other types of item, outputs with a NaN, the charts and the speed.
 
-The reports on 27,000 made-up adaptors are compared with a plain model, which starts every run from the top and tries every short continuation of the input. They have one to three sources, which may be endless, or give loose hints or none. Of those, 15,000 are checked with `must_end` both true and false, and 6,000 with sources marked at random. On 18,000 more, stopping the run early changes no need or dependence. And 2,200 sweeps are compared with a model that lists all the trials and sorts them.
+The reports on 27,000 made-up adaptors are compared with a plain model, which starts every run from the top. It confirms each need that was found. It only catches a missed one that shows when a source ends early, has one item changed, or goes on with one item repeated. The adaptors have one to three sources of 0s and 1s, which may be endless, or give loose hints or none. Of those, 15,000 are checked with `must_end` both true and false, and 6,000 with sources marked at random. On 18,000 more, stopping the run early changes no need or dependence. And 2,200 sweeps are compared with a model that lists all the trials and sorts them.
 
 A pull on a source that doesn't exist, or a source with no alternatives, is checked at run time and causes a panic.
