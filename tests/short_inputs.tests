@@ -1,6 +1,6 @@
 // Needs that only show when the sources stop soon after the pull.
 
-import laziness { Adaptor, CutOff, Finding, Input, Source, check }
+import laziness { Adaptor, CutOff, Finding, Input, Source, check, sweep }
 import ./samples { needs, one_to, wide_numbers }
 
 // Gives one output, which says whether both of its sources are empty.
@@ -62,4 +62,52 @@ Surplus is Adaptor {
 
 test "a long source might have ended where it had been read to" {
   expect check(Surplus {}, [wide_numbers([5, 6]), one_to(200)]).findings == []
+}
+
+// Gives the items of source 0, until the flag that goes with one in source 1 is 0.
+data Gate { is_done: Bool = false }
+
+Gate is Adaptor {
+  fn next(edit self, edit input: Input<Int>) -> Int? fails CutOff {
+    if not @is_done and input.pull(0) is some(item) and input.pull(1) is some(flag) and flag != 0 {
+      return item
+    }
+
+    @is_done = true
+    none
+  }
+}
+
+test "another source might have gone on with any of its alternatives" {
+  flags = each(Source.finite([1, 1], [0, 1]), Source.finite([1, 1], [1, 0]))
+  expect check(Gate {}, [wide_numbers([5, 6]), flags]).findings == []
+}
+
+test "a gate overreads if the end of its flags settled the answer" {
+  expect check(Gate {}, [wide_numbers([5]), wide_numbers([])]).findings
+    == [Finding { request: 0, fault: :overread(0, 1) }]
+}
+
+// Gives each line that ends in 13, 10, and drops an unfinished one.
+data Splitter { is_done: Bool = false }
+
+Splitter is Adaptor {
+  fn next(edit self, edit input: Input<Int>) -> List<Int>? fails CutOff {
+    var line = List<Int>()
+    while not @is_done {
+      item = input.pull() else break
+      if item == 10 and line.last() == 13 { return line[..line.size - 1] }
+      line.push(item)
+    }
+
+    @is_done = true
+    none
+  }
+}
+
+test "two alternatives show a need in whatever order they're listed" {
+  order = each([10, 13, 97], [10, 97, 13], [13, 10, 97], [13, 97, 10], [97, 10, 13], [97, 13, 10])
+  expect check(Splitter {}, [Source.finite([97, 98], order)]).findings == []
+  expect sweep(Splitter {}, [Source.finite([97, 13, 10, 98, 13, 10], order)]).chart()
+    == "Passed 21 trials."
 }
