@@ -84,6 +84,27 @@ pub fn random_machine(edit rng: random.Rng, sources: Size) -> Machine {
   Machine { actions, promises: rng.below(sources) }
 }
 
+// A machine that reads on for a few steps, and then gives 0 unless it has taken one rare branch.
+// Few inputs change its answers, so a search that skips one of those misses a need.
+pub fn random_picky_machine(edit rng: random.Rng, sources: Size) -> Machine {
+  size = 3 + rng.below(6)
+  (rare_state, rare_branch) = (rng.below(size), rng.below(3))
+  reads = List<Action>.filled_by(size, state => {
+    next = List<Size>.filled_by(3, branch => {
+      is_rare = state == rare_state and branch == rare_branch
+      if is_rare { size + 1 } else { min(state + 1 + rng.below(3), size) }
+    })
+
+    if rng.below(5) == 0 {
+      :peek(rng.below(sources), rng.below(4), next[0], next[1])
+    } else {
+      :pull(rng.below(sources), next[0], next[1], next[2])
+    }
+  })
+
+  Machine { actions: reads + [:give(0, rng.below(size)), :give(1, 0)], promises: 0 }
+}
+
 // The same machine, which begins by asking for each source's hint and ignoring it.
 pub fn Machine.asking_for_hints(self, sources: Size) -> Machine {
   peeks = List<Action>.filled_by(sources, source => {
@@ -97,6 +118,7 @@ pub fn Machine.asking_for_hints(self, sources: Size) -> Machine {
 // A source as plain data. If it's endless, its items are followed by bits that alternate.
 pub data Tape {
   items: List<Int>,
+  alternatives: List<Int> = [0, 1],
   is_endless: Bool = false,
   hints: HintKind = :exact,
   is_free: Bool = false,
@@ -113,8 +135,8 @@ pub fn Tape.source(self) -> Source<Int> {
 }
 
 fn Tape.unmarked_source(self) -> Source<Int> {
-  if @is_endless { return Source.endless(endless_item(_, self), [0, 1]) }
-  finite = Source.finite(@items, [0, 1])
+  if @is_endless { return Source.endless(endless_item(_, self), @alternatives) }
+  finite = Source.finite(@items, @alternatives)
   match @hints {
     :exact => finite
     :loose => finite.with_loose_hints()

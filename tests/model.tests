@@ -7,7 +7,7 @@ import laziness {
 import random
 import ./machines {
   Machine, Tape, bit_lists, longer_bit_lists, longest_input, random_loose_tape, random_machine,
-  random_tape, with_random_marks,
+  random_picky_machine, random_tape, with_random_marks,
 }
 
 const request_limit = 6
@@ -179,6 +179,40 @@ fn promised_worlds(tapes: [Tape], source: Int, turns: [Turn], added: Int) -> Lis
   worlds
 }
 
+// The inputs that README.md says are always tried, for a pull in the last of these turns.
+fn short_inputs(tapes: [Tape], turns: [Turn], source: Int, position: Int) -> List<List<Tape>> {
+  pulls = turns.flat_map(turn => turn.pulls)
+  var ended = copy tapes, others = List<Int>()
+  for other, tape in tapes {
+    is_known = pulls.any(pull => pull.source == other and pull.outcome is :end)
+      or turns.any(turn => turn.asked.has(other))
+    if other == source or is_known { continue }
+    ended[other] = tape.continued(pulls.count(pull => pull.source == other), [])
+    others.push(other)
+  }
+
+  var tails: List<List<Int>> = [[]]
+  for first in tapes[source].alternatives {
+    tails.push([first])
+    for second in tapes[source].alternatives { tails.push([first, second]) }
+  }
+
+  var inputs = List<List<Tape>>()
+  for tail in tails {
+    input = with_tape(ended, source, tapes[source].continued(position, tail))
+    inputs.push(input)
+    if tail.size == 2 { continue }
+    for other in others {
+      for item in tapes[other].alternatives {
+        longer = Tape { ..ended[other], items: ended[other].items + [item] }
+        inputs.push(with_tape(input, other, longer))
+      }
+    }
+  }
+
+  inputs
+}
+
 // Whether varying one source from a position on, and nothing else, changes an answer. That has to
 // be in a world where the machine is told just what it was told in this one.
 fn is_needed(machine: Machine, turns: [Turn], world: [Tape], source: Int, position: Int) -> Bool {
@@ -220,6 +254,23 @@ fn depends_on_unread(machine: Machine, turns: [Turn], tapes: [Tape], source: Int
   false
 }
 
+// The need after the last of these turns has to be real, and has to cover each of that turn's pulls
+// that a short input shows to be needed.
+fn expect_true_need(machine: Machine, tapes: [Tape], turns: [Turn], source: Int, needed: Int) {
+  read = turns[turns.size - 1].read[source]
+  expect needed <= read
+  expect needed == 0
+    or is_needed(machine, turns, tapes, source, needed - 1)
+    or was_ever_needed(machine, turns, tapes, source, needed - 1)
+
+  read_before = turns.get(turns.size - 2)?.read[source] else 0
+  for position in max(needed, read_before)..read {
+    for input in short_inputs(tapes, turns, source, position) {
+      expect first_difference(machine, turns, input) is none
+    }
+  }
+}
+
 // The package has to find every dependence. It only tries some variations for a need, so each that
 // it finds has to be real, and it has to find all that the promised ones show.
 fn expect_true_demand(
@@ -234,10 +285,7 @@ fn expect_true_demand(
   expect demand.read == read
   expect (demand.needed is none) == (run[request].answer is :cut_off)
   if demand.needed is some(needed) {
-    expect needed <= read
-    expect needed == 0
-      or is_needed(machine, turns, tapes, source, needed - 1)
-      or was_ever_needed(machine, turns, tapes, source, needed - 1)
+    expect_true_need(machine, tapes, turns, source, needed)
     for position in needed..read {
       for world in [0, 1].flat_map(added => promised_worlds(tapes, source, turns, added)) {
         expect not changes_answer(machine, turns, world, source, tape.promised_variations(position))
@@ -344,6 +392,29 @@ test "the reports on several sources with loose hints agree with the model" {
     tapes = List.filled_by(sources, _ => random_loose_tape(edit rng))
     machine = random_machine(edit rng, sources).asking_for_hints(sources)
     expect_same_as_model(machine, tapes, rng.below(3), must_end: true)
+  }
+}
+
+const alternative_lists: List<List<Int>> = [[0, 1], [1, 0], [0], [1]]
+
+test "a need that a short input shows is found, whatever the alternatives and the limits" {
+  sources = each(1..=3)
+  var rng = random.new(each(0..10))
+  for _ in 0..400 {
+    tapes = List.filled_by(sources, _ => {
+      tape = if rng.below(3) == 0 { random_loose_tape(edit rng) } else { random_tape(edit rng) }
+      Tape { ..tape, alternatives: alternative_lists[rng.below(alternative_lists.size)] }
+    })
+
+    machine = random_picky_machine(edit rng, sources)
+    limits = Limits { ..small_limits, requests: 3, varied_items: rng.below(longest_input + 1) }
+    report = check(machine, tapes.map(tape => tape.source()), 0, limits)
+    for index, request in report.requests {
+      turns = play(machine, tapes, index + 1)
+      for source, demand in request.demands {
+        if demand.needed is some(needed) { expect_true_need(machine, tapes, turns, source, needed) }
+      }
+    }
   }
 }
 
