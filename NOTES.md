@@ -17,6 +17,7 @@ None.
 11. A source's own hints are always honest, whether or not they're loose or it's varied.
 12. Marking one source as free to read never excuses reading ahead in another.
 13. Marking a source never adds a finding, and never changes an answer, a pull or a need.
+14. A need that one of README.md's short inputs shows is always found, and no need is ever made up.
 
 ## Other rules
 - Lookahead is the input that has been read, less the input that the answers so far needed. The need is found by varying the input, so a filter that skips ten items has no lookahead.
@@ -34,7 +35,7 @@ None.
 - While one source is varied, the others keep all that the adaptor had learned of them by the answer in question: what it read, and the hints of each whose hint it asked for. An exact hint settles the size, and a loose one leaves any size that it allows. The rest may change, and later requests make no difference. So a plain zip that asks for no hints needs a lookahead of 1 only if it loses an item.
 - A varied run that is cut off shows neither a need nor a dependence. So an adaptor that would pull forever on an ended source can be blamed for an overread on an endless one.
 - Using a source's hint to skip a pull isn't a dependence on unread input, as long as one of the two runs reads the part where their sources differ.
-- The source that's being varied is made longer by at least one item, even if `varied_items` is 0. With that limit the other sources are tried both ending where they had been read to, and going on for one more item.
+- If `varied_items` is 0, each variation of a source is tried with the others both ending where they had been read to, and going on for one more item.
 - The source that's being varied has loose hints for its new size, if it had loose hints. Dependence is looked for at the same sizes as with exact hints.
 - Of `with_loose_hints()` and `without_hints()`, the last one called decides. Neither changes an endless source.
 - If `requests` isn't set, each trial of a sweep works it out from its own sources.

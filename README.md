@@ -84,6 +84,12 @@ If the adaptor asks for a source's hint, the source is also tried at every other
 
 With several sources, one is varied at a time. The others may go on differently past what had been read of them by that answer, but one whose hint the adaptor had asked for keeps its hints. An exact hint settles its size, so reading on is an overread once that has settled the answer. A loose hint doesn't, so that source may also lose an unread item, or gain one of its alternatives.
 
+**What's always found.** No search can try everything, but these *short inputs* are always covered, whatever the limits and the order of the alternatives.
+- Take any pull that read an item or an end, in a request that was answered. End its source just before that pull.
+- End each other source where it had been read to by the end of that request. But leave one as it is if, by then, its end had been seen or its hint asked for.
+- Now give the pull's source up to two of its alternatives, in any order, the same one twice included. Or give it at most one, and give any one of the others that were ended one of its own alternatives.
+- If any of these inputs changes that request's answer, or an earlier one, the pull is needed by that request. A varied run that's cut off shows nothing.
+
 | Finding | What the request did |
 |-|-|
 | `:overread` | It read further past the need than the lookahead allows, in a source that isn't free to read. |
@@ -137,7 +143,7 @@ Pass `limits: Limits { … }` to change these.
 | `requests` | 100 more than the finite sources have items | How often to ask an adaptor that hasn't ended. `report.reached_end()` says whether that was enough. |
 | `requests_after_end` | 2 | How often to ask again once it's done. Use 0 if its callers never do. |
 | `pulls_per_request` | 1,000 | The pull limit. A finite source's own items don't count. |
-| `varied_items` | 100 | How many items to add when a source is made longer. With 0, one item is still tried. |
+| `varied_items` | 100 | How many items to add when a source is made longer. With 0, one item is still tried, and so are the short inputs. |
 | `must_end` | true | Whether it's a fault to use up the requests without ending, if no source is endless. |
 | `swept_items` | 8 | The longest that a sweep cuts a source to. |
 
@@ -165,11 +171,11 @@ These are proved of `sweep`.
 The proofs are about checks and sweeps that return, with `Int` items and outputs. They're made for the adaptor in proved.stet, whose pulls, answers and hints are any functions of what it has seen. A report is about the sources that you gave, and says nothing about others.
 
 ## What's only tested
-- That the search finds a need or a dependence that's there. A missed need is reported as an overread. That can happen even with an alternative of every kind, since they aren't tried in every order. If several other sources gain an item at once, each gains the alternative at the same place in its list, and other mixtures aren't tried. A dependence isn't found if it only shows when a source has more than `varied_items` extra items, or when two sources change size together.
+- That the search finds a need or a dependence that's there. That includes the needs that short inputs show. A missed need is reported as an overread. That can happen even with an alternative of every kind, since three or more aren't tried in every order. If several other sources gain an item at once, each gains the alternative at the same place in its list, and other mixtures aren't tried. A dependence isn't found if it only shows when a source has more than `varied_items` extra items, or when two sources change size together.
 - That a varied run, which carries on from a copy of the adaptor partway through, goes as it would have from the top.
 - That a `Source` has the items and the kind of hints that you gave it and starts with no mark, that each recorded answer is what `next` returned, and that varied runs have the same limits.
 - The order of the findings, other types of item, outputs with a NaN, the charts and the speed.
 
-The reports on 27,000 made-up adaptors are compared with a plain model, which starts every run from the top. It confirms each need that was found. It only catches a missed one that shows when a source ends early, has one item changed, or goes on with one item repeated. The adaptors have one to three sources of 0s and 1s, which may be endless, or give loose hints or none. Of those, 15,000 are checked with `must_end` both true and false, and 6,000 with sources marked at random. On 18,000 more, stopping the run early changes no need or dependence. And 2,200 sweeps are compared with a model that lists all the trials and sorts them.
+The reports on 27,000 made-up adaptors are compared with a plain model, which starts every run from the top. It confirms each need that was found. It only catches a missed one that shows on a short input, or when a source ends early, has one item changed, or goes on with one item repeated. The adaptors have one to three sources of 0s and 1s, which may be endless, or give loose hints or none. Of those, 15,000 are checked with `must_end` both true and false, and 6,000 with sources marked at random. The needs of 12,000 others, whose answers seldom change, are tested against every short input, with one or both alternatives in either order. On 18,000 more, stopping the run early changes no need or dependence. And 2,200 sweeps are compared with a model that lists all the trials and sorts them.
 
 A pull on a source that doesn't exist, or a source with no alternatives, is checked at run time and causes a panic.

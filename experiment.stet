@@ -104,6 +104,8 @@ fn Experiment.first_to_need(
         and @only_varies(varied, source, position, change.request)
     }
 
+  if @changes_on_short_input(start, source, position, from) { return from }
+
   var first = to
   for varied in @sources[source].variations(position, @limits.varied_items) {
     sources = with_source(@sources, source, varied)
@@ -126,6 +128,83 @@ fn Experiment.first_to_need(
   }
 
   first
+}
+
+// Whether an answer up to a request changes on a short input. In one of those, a source stops at a
+// position and the open ones stop where they had been read to. Then up to two alternatives are
+// added, of which at most one goes to another source.
+fn Experiment.changes_on_short_input(
+  self,
+  start: Run<A>,
+  source: Size,
+  position: Size,
+  request: Size,
+) -> Bool {
+  claim if result {
+    any Experiment<A>.first_change(_, forked, tried, _) returned some(change) {
+      change.request <= request
+        and identical(forked, start)
+        and @only_varies(tried, source, position, request)
+    }
+  }
+
+  (step, own) = (@steps[request], @sources[source])
+  var short = @ended_where_read(request)
+  for tail in [List<A.In>()].list() + own.alternatives.map(item => [item].list()) {
+    short[source] = own.ending_with(position, tail)
+    if @first_change(start, short, request + 1) is not none { return true }
+
+    // One more item only matters in a source whose size the run could tell.
+    for index in sources_measured(start, short, request + 1) {
+      can_grow = if index == source { not tail.is_empty() } else { @is_open(index, request) }
+      if not can_grow { continue }
+      for item in @sources[index].alternatives.value {
+        longer = if index == source {
+          own.ending_with(position, tail + [item])
+        } else {
+          @sources[index].ending_with(step.read[index], [item])
+        }
+
+        sources = with_source(short, index, longer)
+        if @first_change(start, sources, request + 1) is not none { return true }
+      }
+    }
+  }
+
+  false
+}
+
+// Whether the adaptor had neither seen a source's end nor asked for its hint, after a request.
+fn Experiment.is_open(self, source: Size, request: Size) -> Bool {
+  step = @steps[request]
+  @sources[source].reaches(step.read[source]) and not step.hints_seen.has(source)
+}
+
+// The sources, with each one that's open after a request ended where it had been read to.
+fn Experiment.ended_where_read(self, request: Size) -> List<Source<A.In>> {
+  claim result.size == @sources.size
+  claim every index, source in result { @is_lookalike(source, index, request) }
+
+  read = @steps[request].read
+  List.filled_by(@sources.size, index => {
+    source = @sources[index]
+    if @is_open(index, request) { source.ending_with(read[index], []) } else { source }
+  })
+}
+
+// The sources whose ends or hints a varied run sees, until it has made `count` requests or been cut
+// off.
+fn sources_measured<A: Adaptor>(start: Run<A>, sources: [Source<A.In>], count: Size) -> List<Size> {
+  var run = start.fork(sources), measured = List<Size>()
+  while run.requests_made < count {
+    if run.request().answer is :cut_off { break }
+  }
+
+  for index, read in run.input.positions_read() {
+    if not sources[index].reaches(read) or run.input.hints_seen.has(index) { measured.push(index) }
+  }
+
+  measured
 }
 
 // How many items a lookalike goes on for. If the limits ask for none, one is tried as well.
@@ -191,7 +270,7 @@ fn Experiment.changes_at_other_sizes(
       and @sources[index].reaches(step.read[index])
   })
 
-  choices = unsettled.map(index => @sources[index].alternative_count()).max() else return false
+  choices = unsettled.map(index => @sources[index].alternatives.size).max() else return false
   for others in [@sources].list()
       + @tail_sizes().map(tail_size => @lookalikes(request, tail_size)) {
     sources = with_source(others, source, varied)

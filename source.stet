@@ -22,7 +22,7 @@ type Stretch<Item: Owned> { size: Size, last: Item }
 // One sequence of input.
 pub type Source<Item: Owned + Copy> {
   items: Frozen<Items<Item>>,
-  alternatives: Frozen<List<Item>>,
+  internal readonly alternatives: Frozen<List<Item>>,
   internal readonly hint_kind: HintKind = :exact,
   internal readonly is_free: Bool = false,
   variation: Variation<Item>? = none,
@@ -187,6 +187,13 @@ internal fn Source.variations(self, position: Size, tail_size: Size) -> List<Sou
   varied
 }
 
+// This source up to a position, and then just these items.
+internal fn Source.ending_with(self, position: Size, tail: [Item]) -> Source<Item> {
+  claim result.starts_like(self, position)
+
+  @changed(position, if tail.is_empty() { :end } else { :repeat(tail, tail.size) })
+}
+
 // This source whole or cut short, with a kind of hints.
 internal fn Source.cut_to(self, length: Size?, hint_kind: HintKind) -> Source<Item> {
   require @variation is none and @stretch is none
@@ -247,8 +254,6 @@ internal fn Source.stretched(self, read: Size, size: Size, choice: Size) -> Sour
   if @hint_kind is not :loose or (size - own).abs() > 1 or read > min(size, own) { return none }
   Source { ..self, stretch: Stretch { size, last: @alternatives[choice % @alternatives.size] } }
 }
-
-internal fn Source.alternative_count(self) -> Size { @alternatives.size }
 
 // The alternatives, and then up to `limit` of this source's first items from before a position.
 fn Source.mix(self, position: Size, limit: Size) -> List<Item> {
