@@ -33,6 +33,8 @@ pub data Limits {
   must_end: Bool = true,
   // The longest that a sweep cuts a source to. It tries the whole source too.
   swept_items: Size = 8,
+  // Whether a varied source may serve its own items again, in other places.
+  reuse_items: Bool = true,
 }
 
 pub type Answer<Out: Owned> = item(Out) | done | cut_off
