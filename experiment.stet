@@ -46,6 +46,9 @@ pub fn Experiment.needs(self, source: Size) -> List<Size> {
       }
   }
 
+  // No run gets an item out of its place, unless the limits allow that.
+  claim before Run<A>.fork(_, sources) { @may_serve(sources) }
+
   answered = @answered()
   var needs = List<Size>.filled(answered.size, 0), start = Run(@adaptor, @sources, @limits)
   var first_unread = 0
@@ -391,6 +394,9 @@ pub fn Experiment.dependent_requests(self, source: Size) -> Set<Size> {
       }
   }
 
+  // No run gets an item out of its place, unless the limits allow that.
+  claim before Run<A>.fork(_, sources) { @may_serve(sources) }
+
   answered = @answered()
   var dependent = Set<Size>(), start = Run(@adaptor, @sources, @limits)
   real_size = @sources[source].size() else return dependent
@@ -455,6 +461,13 @@ fn Experiment.first_change(self, start: Run<A>, sources: [Source<A.In>], count: 
   }
 
   none
+}
+
+// Whether the limits let the adaptor be run on these sources.
+spec fn Experiment.may_serve(self, sources: [Source<A.In>]) -> Bool {
+  sources.size == @sources.size and every index, source in sources {
+    @limits.reuse_items or source.keeps_places(@sources[index])
+  }
 }
 
 // Whether a source agrees with all that the adaptor learned about the one at this index, up to the

@@ -292,6 +292,20 @@ internal spec fn Source.starts_like(self, other: Source<Item>, count: Size) -> B
   }
 }
 
+// Whether each of this source's items is the one that another has in that place, or is one of the
+// alternatives that they share.
+internal spec fn Source.keeps_places(self, real: Source<Item>) -> Bool {
+  identical(@alternatives, real.alternatives) and every position: Size {
+    not @has_item(position)
+      or (real.has_item(position) and identical(@item(position), real.item(position)))
+      or real.is_alternative(@item(position))
+  }
+}
+
+spec fn Source.is_alternative(self, item: Item) -> Bool {
+  any alternative in @alternatives.value { identical(alternative, item) }
+}
+
 // Whether two sources give the same hints, however far they've been read.
 internal spec fn Source.hints_like(self, other: Source<Item>) -> Bool {
   every read: Size { @size_hint(read) == other.size_hint(read) }
