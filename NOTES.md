@@ -18,6 +18,7 @@ None.
 12. Marking one source as free to read never excuses reading ahead in another.
 13. Marking a source never adds a finding, and never changes an answer, a pull or a need.
 14. A need that one of README.md's short inputs shows is always found, and no need is ever made up.
+15. With `reuse_items` false, an adaptor only ever gets a source's own item in its own place, or one of that source's alternatives. That holds in a sweep too.
 
 ## Other rules
 - Lookahead is the input that has been read, less the input that the answers so far needed. The need is found by varying the input, so a filter that skips ten items has no lookahead.

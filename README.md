@@ -78,7 +78,9 @@ The result has `passed()` and the number of `trials`. If one failed, `failure` h
 ## Lookahead and alternatives
 `read` and `needed` are running totals, in which a source's end counts as one more item. An item is *needed* once changing the source from there on changes an answer that has been given. The *lookahead* is how far `read` may be ahead of `needed`, for each source that isn't marked as free to read. So a filter or a sort has none, and a buffer of four has three.
 
-The package varies a source by ending it early, by replacing an item and by adding items. It can't make up values, so **give each source one alternative of every kind that your adaptor tells apart**: one that a filter keeps and one that it drops, or a very small one for a sort. With too few, a pull that was needed can be reported as an overread. The adaptor has to accept the alternatives at any position.
+The package varies a source by ending it early, by replacing an item and by adding items. It can't make up values, so **give each source one alternative of every kind that your adaptor tells apart**: one that a filter keeps and one that it drops, or a very small one for a sort. With too few, a pull that was needed can be reported as an overread.
+
+**What the adaptor has to accept.** A source may end, or give any of its alternatives, at any position, and its own items may go on after an alternative. By default its earlier items are also served again, repeated and out of order, which shows the needs of an adaptor that looks for equal items. If yours can't take that, say because it panics when timestamps go backward, set `reuse_items` to false. Every item that it gets, in a check or a sweep, is then the source's own item for that position or one of that source's alternatives. Needs that only reused items show are then missed.
 
 If the adaptor asks for a source's hint, the source is also tried at every other size, from empty to `varied_items` more than it has.
 
@@ -146,6 +148,7 @@ Pass `limits: Limits { … }` to change these.
 | `varied_items` | 100 | How many items to add when a source is made longer. With 0, one item is still tried, and so are the short inputs. |
 | `must_end` | true | Whether it's a fault to use up the requests without ending, if no source is endless. |
 | `swept_items` | 8 | The longest that a sweep cuts a source to. |
+| `reuse_items` | true | Whether a varied source may serve its own items again, in other places. |
 
 A lazy adaptor that holds only a few items takes under a second on 100,000, and one with a buffer of 64 takes about three. For one that overreads its whole source, remembers all that it has seen, or calls `input.size_hint()` in `next`, the time grows with the square of the source's length, so keep that to a few thousand. That holds for a source that's free to read too, since its need is still found: a product with 3,000 items there takes a few seconds, and with 10,000 half a minute. If it asks for the loose hints of many sources, and can read them all to their ends without changing an answer, the time can triple with each one.
 

@@ -110,7 +110,7 @@ fn Experiment.first_to_need(
   if @changes_on_short_input(start, source, position, from) { return from }
 
   var first = to
-  for varied in @sources[source].variations(position, @limits.varied_items) {
+  for varied in @sources[source].variations(position, @limits.varied_items, @limits.reuse_items) {
     sources = with_source(@sources, source, varied)
     if @first_change(start, sources, first) is some(change) { first = change.request }
     if first <= from { return from }
@@ -258,6 +258,9 @@ fn Experiment.changes_at_other_sizes(
   varied: Source<A.In>,
   request: Size,
 ) -> Bool {
+  proved require source < @sources.size
+  proved require @limits.reuse_items or varied.keeps_places(@sources[source])
+
   claim if result {
     any Experiment<A>.first_change(_, forked, tried, _) returned some(change) {
       change.request <= request
@@ -295,6 +298,9 @@ fn Experiment.changes_when_stretched(
   choice: Size,
   request: Size,
 ) -> Bool {
+  proved require @may_serve(sources)
+
+  claim before Run<A>.fork(_, tried) { @may_serve(tried) }
   claim if result {
     any Experiment<A>.first_change(_, forked, tried, _) returned some(change) {
       change.request <= request
@@ -306,7 +312,7 @@ fn Experiment.changes_when_stretched(
   read = @steps[request].read
   var longest = copy sources
   for index in unsettled {
-    invariant @only_stretches(longest, sources, unsettled, request)
+    invariant @only_stretches(longest, sources, unsettled, request) and @may_serve(longest)
 
     if sources[index].size() is some(size)
         and sources[index].stretched(read[index], size + 1, choice) is some(longer) {
@@ -320,6 +326,7 @@ fn Experiment.changes_when_stretched(
     if @first_change(start, stretched, request + 1) is not none { return true }
     for at, pull in pulls_made(start, stretched, request + 1) {
       invariant every entry in waiting { @only_stretches(entry.0, sources, unsettled, request) }
+      invariant every entry in waiting { @may_serve(entry.0) }
 
       :item(position) = pull.outcome else continue
       if at < settled or not unsettled.has(pull.source) { continue }
@@ -373,12 +380,13 @@ fn Experiment.requests_that_stray(
 // the first, though it couldn't have known that the other had ended too. If it could tell them
 // apart, a changed answer might be their doing and prove nothing.
 fn Experiment.lookalikes(self, request: Size, tail_size: Size) -> List<Source<A.In>> {
-  claim result.size == @sources.size
+  claim result.size == @sources.size and @may_serve(result)
   claim every index, source in result { @is_lookalike(source, index, request) }
 
   step = @steps[request]
   List.filled_by(@sources.size, index => {
-    @sources[index].lookalike(step.read[index], step.hints_seen.has(index), tail_size)
+    is_hint_seen = step.hints_seen.has(index)
+    @sources[index].lookalike(step.read[index], is_hint_seen, tail_size, @limits.reuse_items)
   })
 }
 

@@ -171,19 +171,25 @@ internal fn Source.reaches(self, position: Size) -> Bool {
 // Sources that agree with this one before a position. Those that change an answer most often come
 // first. No finite source is made endless, or an adaptor that rightly reads it all would be cut
 // off.
-internal fn Source.variations(self, position: Size, tail_size: Size) -> List<Source<Item>> {
+internal fn Source.variations(
+  self,
+  position: Size,
+  tail_size: Size,
+  reuse_items: Bool,
+) -> List<Source<Item>> {
   require @reaches(position)
 
   claim every varied in result { varied.starts_like(self, position) }
+  claim reuse_items or every varied in result { varied.keeps_places(self) }
 
   // The item before is for adaptors that look for the end of a run of equal items.
   var values = copy @alternatives.value
-  if position > 0 { values.push(@item(position - 1)) }
+  if reuse_items and position > 0 { values.push(@item(position - 1)) }
 
   var varied = [@changed(position, :end)].list()
   for value in values { varied.push(@changed(position, :replace(value))) }
   for value in values { varied.push(@changed(position, :repeat([value], tail_size))) }
-  varied.push(@changed(position, :repeat(@mix(position, tail_size), tail_size)))
+  varied.push(@changed(position, :repeat(@mix(position, tail_size, reuse_items), tail_size)))
   varied
 }
 
@@ -229,9 +235,11 @@ internal fn Source.lookalike(
   read: Size,
   is_hint_seen: Bool,
   tail_size: Size,
+  reuse_items: Bool,
 ) -> Source<Item> {
   claim result.starts_like(self, read)
   claim if is_hint_seen { result.hints_like(self) }
+  claim reuse_items or result.keeps_places(self)
 
   if not @reaches(read) { return self }
   left = if is_hint_seen and @hint_kind is not :absent and @size() is some(size) {
@@ -240,7 +248,7 @@ internal fn Source.lookalike(
     tail_size
   }
 
-  @changed(read, :repeat(@mix(read, tail_size), left))
+  @changed(read, :repeat(@mix(read, tail_size, reuse_items), left))
 }
 
 // This source at another size, with the hints that it has now, or none if they or what has been
@@ -249,14 +257,17 @@ internal fn Source.stretched(self, read: Size, size: Size, choice: Size) -> Sour
   require @stretch is none
 
   claim if result is some(other) { other.starts_like(self, read) and other.hints_like(self) }
+  claim if result is some(other) { other.keeps_places(self) }
 
   own = try @size()
   if @hint_kind is not :loose or (size - own).abs() > 1 or read > min(size, own) { return none }
   Source { ..self, stretch: Stretch { size, last: @alternatives[choice % @alternatives.size] } }
 }
 
-// The alternatives, and then up to `limit` of this source's first items from before a position.
-fn Source.mix(self, position: Size, limit: Size) -> List<Item> {
+// The alternatives, and then up to `limit` of this source's first items from before a position, if
+// those may be reused.
+fn Source.mix(self, position: Size, limit: Size, reuse_items: Bool) -> List<Item> {
+  if not reuse_items { return @alternatives.value }
   @alternatives.value + List.filled_by(min(position, limit), index => @item(index))
 }
 
