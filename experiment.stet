@@ -37,43 +37,89 @@ pub fn Experiment.needs(self, source: Size) -> List<Size> {
   claim every request in 1..result.size { result[request - 1] <= result[request] }
 
   // A need is never made up.
-  claim every request, need in result {
-    need == 0
-      or any Experiment<A>.first_change(_, start, varied, _) returned some(change) {
-        change.request <= request
-          and @is_before(start, source, need - 1)
-          and @only_varies(varied, source, need - 1, change.request)
-      }
-  }
+  claim every request, need in result { @is_shown(source, request, need) }
 
   // No run gets an item out of its place, unless the limits allow that.
   claim before Run<A>.fork(_, sources) { @may_serve(sources) }
 
-  answered = @answered()
-  var needs = List<Size>.filled(answered.size, 0), start = Run(@adaptor, @sources, @limits)
-  var first_unread = 0
-  for reader, step in answered {
-    invariant start.requests_made <= reader and @is_before(start, source, first_unread)
-    invariant first_unread
-      == if reader == 0 { 0 } else { @steps[reader - 1].read.get(source) else 0 }
+  // Going backward, a position only matters if it's needed sooner than the ones after it. So for a
+  // lazy adaptor, even a variation that changes no answer is only run for a few requests.
+  var needs = @immediate_needs(source), soonest = @answered().size
+  var starts: List<Run<A>> = [Run(@adaptor, @sources, @limits)]
+  for reader, step in reverse @answered() {
+    invariant @can_start_from(starts)
+    invariant every request, need in needs { @is_shown(source, request, need) }
 
-    // Going backward, a position only matters if it's needed sooner than the ones after it.
-    var soonest = answered.size
-    for position in reverse first_unread..step.read[source] {
-      invariant start.requests_made <= reader and @is_before(start, source, first_unread)
+    if needs[reader] > 0 { soonest = reader }
+    read = step.read[source]
+    for position in reverse @read_before(reader, source)..read {
+      invariant @can_start_from(starts)
+      invariant every request, need in needs { @is_shown(source, request, need) }
 
-      @advance(edit start, reader)
-      first = @first_to_need(start, source, position, reader, soonest)
+      if soonest == reader { break }
+      @go_back(edit starts, reader)
+      start = starts[starts.size - 1]
+
+      // The last position's short inputs have been tried already.
+      is_immediate =
+        position + 1 < read and @changes_on_short_input(start, source, position, reader)
+      first = if is_immediate {
+        reader
+      } else {
+        @first_to_need(start, source, position, reader, soonest)
+      }
+
       if first < soonest { needs[first] = position + 1 }
       soonest = first
-      if soonest == reader { break }
     }
-
-    first_unread = step.read[source]
   }
 
   for request in 1..needs.size { needs[request] = max(needs[request], needs[request - 1]) }
   needs
+}
+
+// For each request that was answered, how far it had read a source, if a short input shows that its
+// own last pull there was needed, and otherwise 0. That settles most requests in one pass forward.
+fn Experiment.immediate_needs(self, source: Size) -> List<Size> {
+  claim result.size == @answered().size
+  claim every request, need in result { @is_shown(source, request, need) }
+
+  answered = @answered()
+  var needs = List<Size>.filled(answered.size, 0), start = Run(@adaptor, @sources, @limits)
+  for reader, step in answered {
+    invariant start.requests_made <= reader and @has_seen_no_hint(start)
+
+    read = step.read[source]
+    if read == @read_before(reader, source) { continue }
+    @advance(edit start, reader)
+    if @changes_on_short_input(start, source, read - 1, reader) { needs[reader] = read }
+  }
+
+  needs
+}
+
+fn Experiment.read_before(self, request: Size, source: Size) -> Size {
+  if request == 0 { 0 } else { @steps[request - 1].read[source] }
+}
+
+// Leaves the last of these runs as close to a request as `advance` would. A run can't be undone, so
+// copies are kept at half the way, three quarters and so on, for the earlier requests to start
+// from.
+fn Experiment.go_back(self, edit starts: List<Run<A>>, request: Size) {
+  proved require @can_start_from(starts)
+
+  claim @can_start_from(starts) and starts[starts.size - 1].requests_made <= request
+
+  while starts[starts.size - 1].requests_made > request { _ = starts.pop() }
+  loop {
+    invariant @can_start_from(starts) and starts[starts.size - 1].requests_made <= request
+
+    made = starts[starts.size - 1].requests_made
+    if made == request or not @steps[made].hints_seen.is_empty() { return }
+    var run = starts[starts.size - 1].fork(@sources)
+    @advance(edit run, (made + request + 1) / 2)
+    starts.push(run)
+  }
 }
 
 // Takes a run as close to a request as it can go without learning anything about input that the
@@ -106,8 +152,6 @@ fn Experiment.first_to_need(
         and @is_before(forked, source, position)
         and @only_varies(varied, source, position, change.request)
     }
-
-  if @changes_on_short_input(start, source, position, from) { return from }
 
   var first = to
   for varied in @sources[source].variations(position, @limits.varied_items, @limits.reuse_items) {
@@ -488,6 +532,26 @@ spec fn Experiment.is_lookalike(self, source: Source<A.In>, index: Int, request:
         and (source.hints_like(real) or not step.hints_seen.any(seen => seen == index))
     }
   }
+}
+
+// Whether a need is 0, or a run that was only varied from its last position on has changed one of
+// the answers up to a request.
+spec fn Experiment.is_shown(self, source: Int, request: Int, need: Int) -> Bool {
+  need == 0
+    or any Experiment<A>.first_change(_, start, varied, _) returned some(change) {
+      change.request <= request
+        and @is_before(start, source, need - 1)
+        and @only_varies(varied, source, need - 1, change.request)
+    }
+}
+
+spec fn Experiment.has_seen_no_hint(self, run: Run<A>) -> Bool {
+  run.requests_made <= @steps.size
+    and every index in 0..run.requests_made { @steps[index].hints_seen.is_empty() }
+}
+
+spec fn Experiment.can_start_from(self, runs: [Run<A>]) -> Bool {
+  not runs.is_empty() and every run in runs { @has_seen_no_hint(run) }
 }
 
 // Whether a run has yet to learn anything about a source from a position on.
