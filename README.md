@@ -122,6 +122,7 @@ The adaptor may take a free source's items as early as it likes, and see its end
 - Hints, dependence and endings are judged as before. So is the pull limit, so an adaptor that tries to read all of an endless source is cut off, marked or not.
 - A source keeps its mark when its kind of hints is changed, and in every trial of a sweep.
 - A product gives more items than it reads, so on longer sources it needs more `requests`.
+- If both sources are long, see [How long it takes](#how-long-it-takes).
 
 ## Ending
 If no source is endless, the adaptor has to say that it's done before it has used up its `requests`, whether that's the default or your own number. Otherwise the last request gets `:no_end`, which is the report's last finding. A run that was cut off doesn't get it, and nor does a run of no requests.
@@ -150,9 +151,18 @@ Pass `limits: Limits { … }` to change these.
 | `swept_items` | 8 | The longest that a sweep cuts a source to. |
 | `reuse_items` | true | Whether a varied source may serve its own items again, in other places. |
 
-A lazy adaptor that holds only a few items takes under a second on 100,000, and one with a buffer of 64 takes about three. For one that overreads its whole source, remembers all that it has seen, or calls `input.size_hint()` in `next`, the time grows with the square of the source's length, so keep that to a few thousand. That holds for a source that's free to read too, since its need is still found: a product with 3,000 items there takes a few seconds, and with 10,000 half a minute. If it asks for the loose hints of many sources, and can read them all to their ends without changing an answer, the time can triple with each one.
-
 A pull is the only place where an adaptor can be stopped, so one that loops without pulling hangs the check. One that catches `CutOff` is still reported, but if it does so 10,000 times in a request and pulls again, the check panics. A panic in the adaptor ends the check too.
+
+## How long it takes
+With four alternatives, a lazy adaptor that holds only a few items takes under a second on 100,000, and one with a buffer of 64 takes about two. On two sources of 100,000 each, a union or a take-until takes under a second if it has no lookahead, and up to about two with a buffer of four for each source.
+
+A pull that isn't needed at once is varied in every way, and each of those runs may go on until that pull or a later one of its source is needed. So the time goes by how many pulls are waiting to be needed, and for how long. That holds for a source that's free to read too, since its need is still found.
+
+- **The square of a source's length.** Keep a source to a few thousand items if the adaptor overreads all of it, remembers all that it has seen, or calls `input.size_hint()` in `next`. A product of 2 items with 3,000 that are free to read takes a few seconds, and with 10,000 about half a minute.
+- **Two sources' lengths multiply** if one is read far ahead, and nothing shows that it was needed while the adaptor goes through the other. A set difference of the 100,000 odd numbers from 3, less 3,000 even ones, takes three or four minutes with the alternatives `[0, 1, -5, 1000]`, since none of those would take an item out. No run can be skipped, as any of them might change the last answer. To avoid that, **give the source that's read ahead an alternative that changes the first answer**. With a 3 there, it takes under a second. If nothing would, as in a product, keep one of the sources short.
+- **The square of the number of alternatives.** Every pair of them is tried for a pull that isn't needed at once, if its request reads on in that source or its hint had been asked for.
+- **The adaptor's size.** It's copied for each varied run, so a large table slows it down, even one that never changes.
+- **Loose hints.** If it asks for those of many sources, and can read them all to their ends without changing an answer, the time can triple with each one.
 
 ## What's proved
 These are proved of `check`, for any number of sources, finite or endless.
