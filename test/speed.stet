@@ -1,6 +1,6 @@
 // Times checks of lazy adaptors on two long sources, in a built program.
 
-import laziness { Adaptor, CutOff, Input, Source, check }
+import laziness { Adaptor, CutOff, Input, Source, check, sweep }
 
 // The next few items of one source.
 data Buffer { source: Size, room: Size, waiting: Deque<Int> = Deque(), has_ended: Bool = false }
@@ -91,6 +91,9 @@ fn main() {
   ties = List.filled(2, numbers(1, 1, 100_000))
   passes_within(1s, "the union", Union(1), ties)
   passes_within(10s, "the buffered union", Union(2), ties, lookahead: 1)
+  if sweep(Union(2), List.filled(2, numbers(1, 1, 2000)), 1).chart() != "Passed 900 trials." {
+    panic("the buffered union didn't pass its sweep")
+  }
 
   signaled = [numbers(1, 2, 100_000), numbers(2, 2, 99_999)]
   passes_within(1s, "the take-until", TakeUntil(1), signaled)
