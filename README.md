@@ -170,6 +170,7 @@ These are proved of `check`, for any number of sources, finite or endless.
 - **The limit.** No request gets more pulls than its limit on endless or ended sources. A cut-off is reported exactly when a request tried for one more. The run stops there, and otherwise makes just the requests that the limits ask for.
 - **Hints.** The adaptor's `size_hint` is told each source's own hint, which is exact, loose or promises nothing. A source's hint is always honest, however that source was varied. The adaptor's hint is reported as false exactly when it doesn't fit the number of items that followed. If the run stopped early, that means that it fits neither the number seen nor any larger one.
 - **Lookahead.** In a report that passes, no source is ever read further past its need than the lookahead, unless it's marked as free to read. A need is never made up: behind each is a varied run that changed one of the answers so far. In that run the source differs only from the needed position on, and the other sources agree with all that the adaptor had learned of them by that answer, from pulls or from hints. It isn't proved that a lazy adaptor passes, since a need can be missed.
+- **Reuse.** With `reuse_items` false, every item of every varied run's sources is that source's own item for that position, or one of its alternatives.
 - **Marks.** Marking sources as free to read changes no answer, pull or need, and adds no finding. It takes away the overreads of those sources, and no other finding. A change of hints keeps the mark.
 - **Endings.** Every pull after a source's end is reported, with its request, its source and how many there were, apart from one that goes over the limit, which is reported as the cut-off. Every item after the adaptor's own end is reported too.
 - **Not ending.** If `must_end` is true, no source is endless and `requests` isn't 0, a report only passes if the adaptor said that it was done. `:no_end` is reported exactly when those hold and every request gave an item, and only on the last request. So an adaptor that said that it was done never gets it.
@@ -190,5 +191,7 @@ The proofs are about checks and sweeps that return, with `Int` items and outputs
 - The order of the findings, other types of item, outputs with a NaN, the charts and the speed.
 
 The reports on 27,000 made-up adaptors are compared with a plain model, which starts every run from the top. It confirms each need that was found. It only catches a missed one that shows on a short input, or when a source ends early, has one item changed, or goes on with one item repeated. The adaptors have one to three sources of 0s and 1s, which may be endless, or give loose hints or none. Of those, 15,000 are checked with `must_end` both true and false, and 6,000 with sources marked at random. The needs of 12,000 others, whose answers seldom change, are tested against every short input, with one or both alternatives in either order. On 18,000 more, stopping the run early changes no need or dependence. And 2,200 sweeps are compared with a model that lists all the trials and sorts them.
+
+Another 3,000 adaptors are checked and swept with `reuse_items` false, and panic at an item that's out of place. And 3,000 panic if a varied run goes on after later input was shown to be needed.
 
 A pull on a source that doesn't exist, or a source with no alternatives, is checked at run time and causes a panic.

@@ -22,6 +22,7 @@ pub fn Experiment.new(
   limits: Limits,
 ) -> Experiment<A> {
   claim identical(result.sources, old sources)
+    and result.limits == limits
     and identical(result.steps, record(adaptor, old sources, limits))
 
   steps = record(adaptor, sources, limits)
@@ -40,6 +41,7 @@ pub fn Experiment.needs(self, source: Size) -> List<Size> {
   claim every request, need in result { @is_shown(source, request, need) }
 
   // No run gets an item out of its place, unless the limits allow that.
+  claim before Run<A>.new(_, sources, _) { @may_serve(sources) }
   claim before Run<A>.fork(_, sources) { @may_serve(sources) }
 
   // Going backward, a position only matters if it's needed sooner than the ones after it. So for a
@@ -447,6 +449,7 @@ pub fn Experiment.dependent_requests(self, source: Size) -> Set<Size> {
   }
 
   // No run gets an item out of its place, unless the limits allow that.
+  claim before Run<A>.new(_, sources, _) { @may_serve(sources) }
   claim before Run<A>.fork(_, sources) { @may_serve(sources) }
 
   answered = @answered()
