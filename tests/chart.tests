@@ -1,5 +1,5 @@
-import laziness { Finding, Limits, SizeHint, check }
-import ./samples { Eager, Forward, Multiples, Zip, counting, numbers }
+import laziness { Finding, Limits, Request, SizeHint, check }
+import ./samples { Eager, Forward, Multiples, Zip, counting_from, numbers }
 
 test "a lazy adaptor's pulls are all marked as needed" {
   expect check(Multiples { of: 2 }, [numbers([1, 2, 4, 5])]).chart() == """
@@ -55,7 +55,7 @@ test "the advice on not ending comes straight after its finding" {
 }
 
 test "a long bar is shortened, and says how long it was" {
-  expect check(Eager {}, [counting()]).chart() == """
+  expect check(Eager {}, [counting_from(0)]).chart() == """
     request  hint       answer     source  read  needed  pulls
           0  0 or more  (cut off)       0  1000       ?  ????????????????????(1000)/
     ? need unknown   / refused
@@ -80,7 +80,7 @@ test "pulls after the end have their own mark" {
 }
 
 test "each source has a line of its own" {
-  report = check(Zip {}, [counting(), numbers([9])], 1, Limits { requests_after_end: 0 })
+  report = check(Zip {}, [counting_from(0), numbers([9])], 1, Limits { requests_after_end: 0 })
   expect report.chart() == """
     request  hint       answer  source  read  needed  pulls
           0  0 or more  (0, 9)       0     1       1  #

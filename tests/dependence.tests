@@ -1,7 +1,7 @@
 // Answers that depend on input that was never pulled.
 
 import laziness { Adaptor, CutOff, Finding, Input, Limits, check }
-import ./samples { numbers, wide_numbers }
+import ./samples { numbers }
 
 const no_more_requests = Limits { requests_after_end: 0 }
 
@@ -25,7 +25,7 @@ test "an answer that was taken from a hint depends on unread input" {
 }
 
 test "a source is made longer by one item, even if the limits ask for none" {
-  expect check(MarkLast {}, [wide_numbers([5])], limits: Limits { varied_items: 0 }).findings
+  expect check(MarkLast {}, [numbers([5])], limits: Limits { varied_items: 0 }).findings
     == [Finding { request: 0, fault: :depends_on_unread(0) }]
 }
 

@@ -3,7 +3,7 @@
 import laziness { Adaptor, CutOff, Finding, Input, Limits, check }
 import sim
 import tasks
-import ./samples { Eager, Forward, Multiples, counting, numbers, wide_counting, wide_numbers }
+import ./samples { Eager, Forward, Multiples, counting_from, numbers }
 
 test "each request is charged with its own pulls" {
   report = check(Multiples { of: 2 }, [numbers([1, 2, 4, 5, 7])])
@@ -14,10 +14,10 @@ test "each request is charged with its own pulls" {
 }
 
 test "a lazy adaptor on an endless source stops at the request limit" {
-  report = check(Multiples { of: 3 }, [counting()], limits: Limits { requests: 3 })
+  report = check(Multiples { of: 3 }, [counting_from(0)], limits: Limits { requests: 3 })
   expect report.passed() and not report.reached_end()
   expect report.outputs() == [0, 3, 6]
-  expect check(Multiples { of: 3 }, [counting()]).requests.size == 100
+  expect check(Multiples { of: 3 }, [counting_from(0)]).requests.size == 100
 }
 
 test "by default a long finite source is followed to its end" {
@@ -25,15 +25,15 @@ test "by default a long finite source is followed to its end" {
 }
 
 test "reading all of an endless source is cut off and reported" {
-  report = check(Eager {}, [counting()])
+  report = check(Eager {}, [counting_from(0)])
   expect report.findings == [Finding { request: 0, fault: :cut_off(1000) }]
   expect report.requests.size == 1 and report.requests[0].pulls.size == 1001
 }
 
 test "a request may use exactly its limit" {
   limits = Limits { pulls_per_request: 5 }
-  expect check(Multiples { of: 5 }, [counting()], limits: limits).passed()
-  expect check(Multiples { of: 6 }, [counting()], limits: limits).findings
+  expect check(Multiples { of: 5 }, [counting_from(0)], limits: limits).passed()
+  expect check(Multiples { of: 6 }, [counting_from(0)], limits: limits).findings
     == [Finding { request: 1, fault: :cut_off(5) }]
 }
 
@@ -54,7 +54,7 @@ QuietCount is Adaptor {
 }
 
 test "catching the cut-off doesn't hide it" {
-  report = check(QuietCount {}, [counting()])
+  report = check(QuietCount {}, [counting_from(0)])
   expect report.findings == [Finding { request: 0, fault: :cut_off(1000) }]
   expect report.outputs().is_empty()
 }
@@ -78,7 +78,7 @@ test "pulling forever on a source that has ended is cut off too" {
 }
 
 test "a run that was cut off isn't also blamed for not ending" {
-  expect check(Stubborn {}, [wide_numbers([1])]).findings == [
+  expect check(Stubborn {}, [numbers([1])]).findings == [
     Finding { request: 1, fault: :cut_off(1000) },
     Finding { request: 1, fault: :pull_after_end(0, 1000) },
   ]
@@ -121,14 +121,14 @@ Persistent is Adaptor {
 }
 
 test "an adaptor that catches fewer than 10,000 cut-offs in a request is reported" {
-  expect check(Persistent { pulls: 1000 + each(5000, 9999) }, [wide_counting()]).findings
+  expect check(Persistent { pulls: 1000 + each(5000, 9999) }, [counting_from(0)]).findings
     == [Finding { request: 0, fault: :cut_off(1000) }]
 }
 
 test "an adaptor that pulls again after catching 10,000 cut-offs causes a panic" {
   sim.allow_panics(1)
   adaptor = Persistent { pulls: 1000 + 10_001 }
-  expect tasks.isolated(() => check(adaptor, [wide_counting()]).passed()) fails tasks.StopReport {
+  expect tasks.isolated(() => check(adaptor, [counting_from(0)]).passed()) fails tasks.StopReport {
     ..,
   }
 }
@@ -146,7 +146,7 @@ Retrying is Adaptor {
 
 test "an adaptor that won't be cut off causes a panic, and not a hang" {
   sim.allow_panics(1)
-  expect tasks.isolated(() => check(Retrying {}, [counting()]).passed()) fails tasks.StopReport {
-    ..,
-  }
+  expect tasks.isolated(
+    () => check(Retrying {}, [counting_from(0)]).passed()
+  ) fails tasks.StopReport { .. }
 }

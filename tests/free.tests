@@ -1,7 +1,7 @@
 // Sources that are marked as free to read.
 
-import laziness { Adaptor, CutOff, Finding, Input, Limits, SizeHint, Source, check, sweep }
-import ./samples { Eager, Forward, from_one, needs, one_to, read_all, wide_numbers }
+import laziness { Adaptor, CutOff, Finding, Input, Limits, Request, SizeHint, Source, check, sweep }
+import ./samples { Eager, Forward, counting_from, needs, numbers, one_to, read_all }
 
 // Reads all of source 1, and pairs each item of source 0 with each of those. If it's greedy, it
 // reads all of source 0 at the start too.
@@ -32,7 +32,7 @@ const greedy_product = Product { is_greedy: true }
 
 // The sources [1, 2] and [7, 8, 9], of which these are marked.
 fn marking(marked: [Int]) -> List<Source<Int>> {
-  var sources = [wide_numbers([1, 2]), wide_numbers([7, 8, 9])].list()
+  var sources = [numbers([1, 2]), numbers([7, 8, 9])].list()
   for at in marked { sources[at] = sources[at].free_to_read() }
   sources
 }
@@ -82,15 +82,14 @@ test "marking a source twice is the same as once" {
 }
 
 test "hints are still judged" {
-  expect check(Buffer { passes_hint_on: true }, [wide_numbers([1, 2, 3]).free_to_read()]).findings
-    == [
-      Finding { request: 1, fault: :false_hint(SizeHint.exactly(0), :exactly(2)) },
-      Finding { request: 2, fault: :false_hint(SizeHint.exactly(0), :exactly(1)) },
-    ]
+  expect check(Buffer { passes_hint_on: true }, [numbers([1, 2, 3]).free_to_read()]).findings == [
+    Finding { request: 1, fault: :false_hint(SizeHint.exactly(0), :exactly(2)) },
+    Finding { request: 2, fault: :false_hint(SizeHint.exactly(0), :exactly(1)) },
+  ]
 }
 
 test "a source keeps its mark when its hints are changed, and its hints when it's marked" {
-  (buffer, source) = (Buffer { passes_hint_on: true }, wide_numbers([1, 2, 3]))
+  (buffer, source) = (Buffer { passes_hint_on: true }, numbers([1, 2, 3]))
   loose = each(source.free_to_read().with_loose_hints(), source.with_loose_hints().free_to_read())
   expect check(buffer, [loose]).findings
     == [Finding { request: 1, fault: :false_hint(SizeHint { at_most: 1 }, :exactly(2)) }]
@@ -100,14 +99,14 @@ test "a source keeps its mark when its hints are changed, and its hints when it'
 }
 
 test "a pull after a free source's end is still reported" {
-  expect check(Forward {}, [wide_numbers([]).free_to_read()]).findings == [
+  expect check(Forward {}, [numbers([]).free_to_read()]).findings == [
     Finding { request: 1, fault: :pull_after_end(0, 1) },
     Finding { request: 2, fault: :pull_after_end(0, 1) },
   ]
 }
 
 test "an endless source may be marked, but the pull limit still applies" {
-  endless = from_one().free_to_read()
+  endless = counting_from(1).free_to_read()
   source = each(endless, endless.with_loose_hints(), endless.without_hints())
   expect check(Buffer {}, [source]).passed()
   expect check(Eager {}, [source]).findings == [Finding { request: 0, fault: :cut_off(1000) }]
@@ -144,7 +143,7 @@ test "an overread of the other source is still drawn, with its advice" {
 }
 
 test "a free source's other pulls are drawn as they were" {
-  (empty, endless) = (wide_numbers([]), from_one())
+  (empty, endless) = (numbers([]), counting_from(1))
   expect check(Forward {}, [empty.free_to_read()]).chart() == check(Forward {}, [empty]).chart()
   expect check(Eager {}, [endless.free_to_read()]).chart() == check(Eager {}, [endless]).chart()
 }
@@ -152,8 +151,8 @@ test "a free source's other pulls are drawn as they were" {
 test "a source keeps its mark in every trial of a sweep" {
   rights = one_to(6).free_to_read()
   expect sweep(Product {}, [one_to(6), rights]).chart() == "Passed 441 trials."
-  expect sweep(Product {}, [from_one(), rights]).chart() == "Passed 588 trials."
-  expect sweep(Buffer {}, [from_one().free_to_read()]).chart() == "Passed 28 trials."
+  expect sweep(Product {}, [counting_from(1), rights]).chart() == "Passed 588 trials."
+  expect sweep(Buffer {}, [counting_from(1).free_to_read()]).chart() == "Passed 28 trials."
 }
 
 test "a sweep finds a product that swallows both sources, and its sources can be checked again" {

@@ -1,7 +1,7 @@
 // Size hints, set against the items that followed them.
 
 import laziness { Adaptor, CutOff, Finding, Input, Limits, Report, SizeHint, Source, check }
-import ./samples { Identity, Multiples, counting, numbers, wide_numbers }
+import ./samples { Identity, Multiples, counting_from, numbers }
 
 // Keeps the multiples of a number, and always gives the same hint.
 data Promising { hint: SizeHint, multiples: Multiples = Multiples { of: 1 } }
@@ -39,7 +39,7 @@ test "a source can keep its size to itself" {
 }
 
 test "a loose hint is one out on each side, and never below 0" {
-  report = check(Identity {}, [wide_numbers([1, 2, 3]).with_loose_hints()])
+  report = check(Identity {}, [numbers([1, 2, 3]).with_loose_hints()])
   expect report.passed()
   expect report.requests.map(request => "{request.hint}")
     == ["2 to 4", "1 to 3", "0 to 2", "0 to 1", "0 to 1", "0 to 1"]
@@ -53,7 +53,7 @@ test "the last kind of hints that a finite source was given decides" {
 }
 
 test "an endless source can't be given loose hints" {
-  expect first_hint(counting().with_loose_hints()) == "0 or more"
+  expect first_hint(counting_from(0).with_loose_hints()) == "0 or more"
 }
 
 test "hints are checked at the end and after it" {
@@ -64,7 +64,7 @@ test "hints are checked at the end and after it" {
 }
 
 fn false_hints_in_four_requests(hint: SizeHint) -> List<Size> {
-  false_hints(check(Promising { hint }, [counting()], limits: Limits { requests: 4 }))
+  false_hints(check(Promising { hint }, [counting_from(0)], limits: Limits { requests: 4 }))
 }
 
 test "with no end in sight, a hint is only false if no count could fit it" {
@@ -75,7 +75,7 @@ test "with no end in sight, a hint is only false if no count could fit it" {
 
 test "a cut-off isn't taken for the end" {
   adaptor = Promising { hint: SizeHint { at_least: 7 }, multiples: Multiples { of: 5000 } }
-  report = check(adaptor, [counting()])
+  report = check(adaptor, [counting_from(0)])
   expect report.requests.map(request => request.followed) == [:at_least(1), :at_least(0)]
   expect false_hints(report).is_empty()
 }

@@ -1,7 +1,7 @@
 // What each answer needed, set against what was read.
 
 import laziness { Adaptor, CutOff, Finding, Input, Limits, Source, check }
-import ./samples { Eager, Multiples, Zip, counting, needs, numbers, read_all }
+import ./samples { Eager, Multiples, Zip, counting_from, needs, numbers, read_all }
 
 test "the items that a filter skips aren't lookahead" (items: List<Int>) {
   expect check(Multiples { of: 3 }, [numbers(items)]).passed()
@@ -17,7 +17,7 @@ test "the right items, from a source that was read first, are an overread" {
 }
 
 test "a request that was cut off has no known need" {
-  expect needs(check(Multiples { of: 5000 }, [counting()])) == [1, none]
+  expect needs(check(Multiples { of: 5000 }, [counting_from(0)])) == [1, none]
 }
 
 // Gives the smallest item, once.
@@ -48,7 +48,7 @@ LateTake is Adaptor {
 }
 
 test "an item that's pulled and thrown away is an overread, after the last output too" {
-  expect check(LateTake { left: 2 }, [counting()], lookahead: 1).findings == [
+  expect check(LateTake { left: 2 }, [counting_from(0)], lookahead: 1).findings == [
     Finding { request: 3, fault: :overread(0, 2) },
     Finding { request: 4, fault: :overread(0, 3) },
   ]
@@ -100,8 +100,8 @@ test "the item that ends a run is needed" {
 
 test "a zip only overreads when it loses an item of its first source" {
   expect check(Zip {}, [numbers([1]), numbers([2])]).passed()
-  expect check(Zip {}, [numbers([1]), counting()]).passed()
-  report = check(Zip {}, [counting(), numbers([2])])
+  expect check(Zip {}, [numbers([1]), counting_from(0)]).passed()
+  report = check(Zip {}, [counting_from(0), numbers([2])])
   expect report.findings == [Finding { request: 1, fault: :overread(0, 1) }]
   expect needs(report, 0) == [1, 1, 1, 1] and needs(report, 1) == [1, 2, 2, 2]
 }
@@ -118,12 +118,12 @@ Undefined is Adaptor {
 }
 
 test "a NaN isn't taken for a changed answer" {
-  expect check(Undefined {}, [counting()], limits: Limits { requests: 1 }).findings
+  expect check(Undefined {}, [counting_from(0)], limits: Limits { requests: 1 }).findings
     == [Finding { request: 0, fault: :overread(0, 1) }]
 }
 
 test "there may be no requests, or no sources" {
-  expect check(Eager {}, [counting()], limits: Limits { requests: 0 }).requests.is_empty()
+  expect check(Eager {}, [counting_from(0)], limits: Limits { requests: 0 }).requests.is_empty()
   expect check(Eager { waiting: [4] }, []).outputs() == [4]
 }
 

@@ -1,23 +1,23 @@
 // Adaptors that use up their requests without saying that they're done.
 
 import laziness { Adaptor, CutOff, Finding, Input, Limits, check }
-import ./samples { EndlessChunks, Take, wide_counting, wide_numbers }
+import ./samples { EndlessChunks, Take, counting_from, numbers }
 
 fn no_end(request: Size) -> List<Finding> { [Finding { request, fault: :no_end }] }
 
 test "a chunker that forgets to stop doesn't pass" {
-  report = check(EndlessChunks {}, [wide_numbers([1, 2, 3])])
+  report = check(EndlessChunks {}, [numbers([1, 2, 3])])
   expect report.outputs()[..4] == [[1, 2], [3], [], []]
   expect report.findings == no_end(102)
 }
 
 test "more requests don't clear an adaptor that never ends" {
   limits = Limits { requests: 1000 }
-  expect check(EndlessChunks {}, [wide_numbers([1, 2, 3])], 0, limits).findings == no_end(999)
+  expect check(EndlessChunks {}, [numbers([1, 2, 3])], 0, limits).findings == no_end(999)
 }
 
 test "a source that hides its size is still finite" {
-  expect check(EndlessChunks {}, [wide_numbers([1, 2, 3]).without_hints()]).findings == no_end(102)
+  expect check(EndlessChunks {}, [numbers([1, 2, 3]).without_hints()]).findings == no_end(102)
 }
 
 // Gives each item twice. It may forget that its source has ended.
@@ -34,7 +34,7 @@ Twice is Adaptor {
 }
 
 test "a fault at the end isn't hidden by running out of requests" {
-  source = wide_numbers(List.filled_by(100, index => index + 1))
+  source = numbers(List.filled_by(100, index => index + 1))
   expect check(Twice { is_forgetful: each(true, false) }, [source]).findings == no_end(199)
 
   enough = Limits { requests: 201 }
@@ -59,7 +59,7 @@ Cycle is Adaptor {
 }
 
 test "a cycle only passes if it needn't end" {
-  source = wide_numbers([1, 2, 3])
+  source = numbers([1, 2, 3])
   expect check(Cycle {}, [source]).findings == no_end(102)
 
   report = check(Cycle {}, [source], limits: Limits { must_end: false })
@@ -68,11 +68,11 @@ test "a cycle only passes if it needn't end" {
 }
 
 test "one endless source lets an adaptor off, even if it's never read" {
-  expect check(Cycle {}, [wide_numbers([1, 2, 3]), wide_counting()]).passed()
+  expect check(Cycle {}, [numbers([1, 2, 3]), counting_from(0)]).passed()
 }
 
 fn take_three(requests: Size) -> List<Finding> {
-  check(Take { left: 3 }, [wide_numbers([1, 2, 3])], limits: Limits { requests }).findings
+  check(Take { left: 3 }, [numbers([1, 2, 3])], limits: Limits { requests }).findings
 }
 
 test "saying that it's done takes a request of its own" {

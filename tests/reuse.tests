@@ -3,7 +3,7 @@
 import laziness { Adaptor, CutOff, Finding, Input, Limits, SizeHint, Source, check, sweep }
 import random
 import ./machines { Machine, Tape, random_loose_tape, random_machine, random_tape }
-import ./samples { wide_numbers }
+import ./samples { numbers }
 
 const no_reuse = Limits { reuse_items: false }
 
@@ -51,7 +51,7 @@ Runs is Adaptor {
 }
 
 test "a need that only a reused item shows is found by default, and missed without reuse" {
-  source = wide_numbers([5, 5, 6])
+  source = numbers([5, 5, 6])
   expect check(Runs {}, [source]).findings == []
   expect check(Runs {}, [source], 0, no_reuse).findings
     == List.filled_by(2, request => Finding { request, fault: :overread(0, 1) })

@@ -2,24 +2,19 @@
 
 import laziness { Adaptor, CutOff, Input, Report, SizeHint, Source }
 
-const alternatives: List<Int> = [0, 1, -1]
-const wide_alternatives: List<Int> = [0, 1, -5, 1000]
+// The three sources below share these. A test that's about the alternatives builds its own source.
+const alternatives: List<Int> = [0, 1, -5, 1000]
 
+// A finite source, for a test that cares which items it has.
 pub fn numbers(items: [Int]) -> Source<Int> { Source.finite(items, alternatives) }
 
-pub fn counting() -> Source<Int> { Source.endless(position_itself, alternatives) }
+// A finite source, for a test that cares how long it is.
+pub fn one_to(last: Size) -> Source<Int> { numbers(List.filled_by(last, at => count_up(1, at))) }
 
-pub fn wide_numbers(items: [Int]) -> Source<Int> { Source.finite(items, wide_alternatives) }
+// An endless source.
+pub fn counting_from(first: Int) -> Source<Int> { Source.endless(count_up(first, _), alternatives) }
 
-pub fn wide_counting() -> Source<Int> { Source.endless(position_itself, wide_alternatives) }
-
-pub fn one_to(last: Size) -> Source<Int> { wide_numbers(List.filled_by(last, counting_number)) }
-
-pub fn from_one() -> Source<Int> { Source.endless(counting_number, wide_alternatives) }
-
-fn position_itself(position: Size) -> Int { position }
-
-fn counting_number(position: Size) -> Int { position + 1 }
+fn count_up(first: Int, position: Size) -> Int { first + position }
 
 pub fn needs<Out: Owned>(report: Report<Out>, source: Size = 0) -> List<Size?> {
   report.requests.map(request => request.demands[source].needed)

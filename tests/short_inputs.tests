@@ -1,7 +1,7 @@
 // Needs that only show when the sources stop soon after the pull.
 
 import laziness { Adaptor, CutOff, Finding, Input, Source, check, sweep }
-import ./samples { needs, one_to, wide_numbers }
+import ./samples { needs, one_to, numbers }
 
 // Gives one output, which says whether both of its sources are empty.
 data BothEmpty { is_done: Bool = false }
@@ -14,7 +14,7 @@ BothEmpty is Adaptor {
 }
 
 test "a source that was never touched might have been empty" {
-  expect check(BothEmpty {}, [wide_numbers([5]), wide_numbers([6])]).findings == []
+  expect check(BothEmpty {}, [numbers([5]), numbers([6])]).findings == []
 }
 
 // Gives one output, which says whether any source has a 1. It stops at the first.
@@ -34,13 +34,13 @@ Search is Adaptor {
 }
 
 test "a search needs its first match, though a source that it never touched has one too" {
-  report = check(Search {}, [wide_numbers([0, 0, 1]), wide_numbers([0, 1])])
+  report = check(Search {}, [numbers([0, 0, 1]), numbers([0, 1])])
   expect report.findings == [] and needs(report, 0)[0] == 3
-  expect check(Search {}, List.filled(3, wide_numbers([1]))).findings == []
+  expect check(Search {}, List.filled(3, numbers([1]))).findings == []
 }
 
 test "a search overreads if the match that it read in another source settled the answer" {
-  expect check(Search {}, [wide_numbers([0, 0, 0]), wide_numbers([1])]).findings
+  expect check(Search {}, [numbers([0, 0, 0]), numbers([1])]).findings
     == [Finding { request: 0, fault: :overread(0, 4) }]
 }
 
@@ -61,7 +61,7 @@ Surplus is Adaptor {
 }
 
 test "a long source might have ended where it had been read to" {
-  expect check(Surplus {}, [wide_numbers([5, 6]), one_to(200)]).findings == []
+  expect check(Surplus {}, [numbers([5, 6]), one_to(200)]).findings == []
 }
 
 // Gives the items of source 0, until the flag that goes with one in source 1 is 0.
@@ -80,11 +80,11 @@ Gate is Adaptor {
 
 test "another source might have gone on with any of its alternatives" {
   flags = each(Source.finite([1, 1], [0, 1]), Source.finite([1, 1], [1, 0]))
-  expect check(Gate {}, [wide_numbers([5, 6]), flags]).findings == []
+  expect check(Gate {}, [numbers([5, 6]), flags]).findings == []
 }
 
 test "a gate overreads if the end of its flags settled the answer" {
-  expect check(Gate {}, [wide_numbers([5]), wide_numbers([])]).findings
+  expect check(Gate {}, [numbers([5]), numbers([])]).findings
     == [Finding { request: 0, fault: :overread(0, 1) }]
 }
 

@@ -1,7 +1,7 @@
 // Adaptors that read several sources.
 
 import laziness { Adaptor, CutOff, Finding, Input, Limits, SizeHint, Source, check }
-import ./samples { Zip, counting, needs, numbers, read_all, wide_counting, wide_numbers }
+import ./samples { Zip, counting_from, needs, numbers, read_all }
 
 // A zip that stops once its second source says that it's empty. It may first read the rest of the
 // other one, for nothing.
@@ -82,7 +82,7 @@ Pulling is Adaptor {
 const one_request = Limits { requests: 1 }
 
 test "each source's overread is measured and reported by itself" {
-  sources = [counting(), counting(), counting()]
+  sources = [counting_from(0), counting_from(0), counting_from(0)]
   adaptor = Pulling { sources: [0, 2, 1, 2, 0, 2, 1] }
   expect check(adaptor, sources, 0, one_request).findings.map(finding => finding.fault)
     == [:overread(0, 1), :overread(1, 2), :overread(2, 3)]
@@ -102,7 +102,7 @@ test "pulls after an end are counted, and blamed on the source that they were ma
 }
 
 test "several sources share one pull limit" {
-  sources = [counting(), counting(), numbers([])]
+  sources = [counting_from(0), counting_from(0), numbers([])]
   limits = Limits { requests: 1, pulls_per_request: 3 }
   expect check(Pulling { sources: [0, 1, 2, 0] }, sources, 9, limits).passed()
   expect check(Pulling { sources: [0, 1, 2, 0, 2] }, sources, 9, limits).findings
@@ -144,11 +144,11 @@ test "an adaptor's hint is worked out from each source's own" {
 test "by default there are 100 more requests than all the finite sources have items" {
   finite = [numbers([1]), numbers(List.filled(150, 2)).without_hints()]
   expect check(Chain {}, finite).reached_end()
-  expect check(Chain {}, finite.list() + [counting(), numbers([3, 4])]).requests.size == 253
+  expect check(Chain {}, finite.list() + [counting_from(0), numbers([3, 4])]).requests.size == 253
 }
 
 test "a chain that goes on into an endless source needn't end" {
-  report = check(Chain {}, [wide_numbers([1, 2]), wide_counting()])
+  report = check(Chain {}, [numbers([1, 2]), counting_from(0)])
   expect report.passed() and not report.reached_end()
 }
 
@@ -204,7 +204,7 @@ HintIfEmpty is Adaptor {
 }
 
 test "a source whose hint hadn't been asked for may change its size while another is varied" {
-  report = check(HintIfEmpty {}, [wide_numbers([1]), wide_numbers([])])
+  report = check(HintIfEmpty {}, [numbers([1]), numbers([])])
   expect report.findings == []
   expect report.requests[0].demands[0].needed == 1
 }
@@ -222,11 +222,11 @@ SizedChunks is Adaptor {
 
 test "a need is found even if showing it takes more of an endless source than the limit allows" {
   limits = Limits { requests: 1, pulls_per_request: 1 }
-  expect check(SizedChunks {}, [Source.finite([1], [2]), counting()], 0, limits).passed()
+  expect check(SizedChunks {}, [Source.finite([1], [2]), counting_from(0)], 0, limits).passed()
 }
 
 test "the other sources may be one item longer, even if the limits ask for none" {
-  sources = [wide_numbers([1]), wide_numbers([2])]
+  sources = [numbers([1]), numbers([2])]
   expect check(Zip {}, sources, limits: Limits { varied_items: 0 }).findings == []
 }
 
@@ -241,14 +241,14 @@ HasAny is Adaptor {
 }
 
 test "if the limits ask for no more items, the other sources may also end where they were read to" {
-  sources = [wide_numbers([1]), wide_numbers([2])]
+  sources = [numbers([1]), numbers([2])]
   expect check(HasAny {}, sources, limits: Limits { varied_items: 0 }).findings == []
 }
 
-fn loose(items: [Int]) -> Source<Int> { wide_numbers(items).with_loose_hints() }
+fn loose(items: [Int]) -> Source<Int> { numbers(items).with_loose_hints() }
 
 test "a loose hint doesn't settle that a source is empty" {
-  report = check(HintedZip { is_wasteful: false }, [wide_numbers([]), loose([])])
+  report = check(HintedZip { is_wasteful: false }, [numbers([]), loose([])])
   expect report.passed() and report.requests[0].demands[0].needed == 1
 }
 
@@ -273,7 +273,7 @@ HasSizes is Adaptor {
 
 test "sources with loose hints may have any sizes that those allow, and no others" {
   sizes: List<Size> = [each(0..5), each(0..5), each(0..5)]
-  sources = [wide_numbers([1]), loose([7, 8]), loose([7, 8]), loose([7, 8])]
+  sources = [numbers([1]), loose([7, 8]), loose([7, 8]), loose([7, 8])]
   expect check(HasSizes { sizes }, sources).passed() == sizes.all(size => 1 <= size <= 3)
 }
 
@@ -292,7 +292,7 @@ HintAtEnd is Adaptor {
 }
 
 test "a source keeps its loose hints while it's tried at other sizes" {
-  expect needs(check(HintAtEnd {}, [wide_numbers([1]), loose([7, 8])]), 0)[0] == 0
+  expect needs(check(HintAtEnd {}, [numbers([1]), loose([7, 8])]), 0)[0] == 0
 }
 
 // A zip that has seen its second source's hint, and skips the numbers in it that are below 2.
@@ -313,11 +313,11 @@ PickyZip is Adaptor {
 }
 
 test "the item that a loose hint leaves room for may be any of the alternatives" {
-  expect check(PickyZip {}, [wide_numbers([1]), loose([2])]).findings == []
+  expect check(PickyZip {}, [numbers([1]), loose([2])]).findings == []
 }
 
 test "sizes that a run can't tell apart aren't all tried" {
-  sources = [wide_numbers([1])].list() + List.filled(40, loose([7, 8]))
+  sources = [numbers([1])].list() + List.filled(40, loose([7, 8]))
   expect check(HasSizes { sizes: List.filled(39, 2) + [9] }, sources).findings
     == [Finding { request: 0, fault: :overread(0, 1) }]
 }

@@ -1,9 +1,9 @@
 // Sweeps that find what a check of the given sources misses.
 
 import laziness { Adaptor, CutOff, Finding, Input, Limits, SizeHint, Source, Sweep, check, sweep }
-import ./samples { EndlessChunks, Identity, Take, Zip, from_one, one_to, read_all, wide_numbers }
+import ./samples { EndlessChunks, Identity, Take, Zip, counting_from, numbers, one_to, read_all }
 
-fn two_pairs() -> List<Source<Int>> { [wide_numbers([1, 2]), wide_numbers([7, 8])] }
+fn two_pairs() -> List<Source<Int>> { [numbers([1, 2]), numbers([7, 8])] }
 
 fn trials_passed<Out: Owned>(swept: Sweep<Int, Out>) -> Size? {
   if swept.passed() { swept.trials } else { none }
@@ -11,7 +11,7 @@ fn trials_passed<Out: Owned>(swept: Sweep<Int, Out>) -> Size? {
 
 test "a correct take passes at each length, with each kind of hints" {
   expect trials_passed(sweep(Take { left: 3 }, [one_to(6)])) == 21
-  expect trials_passed(sweep(Take { left: 3 }, [from_one()])) == 28
+  expect trials_passed(sweep(Take { left: 3 }, [counting_from(1)])) == 28
   expect trials_passed(sweep(Take { left: 3 }, [one_to(100_000)])) == 30
   expect trials_passed(sweep(Take { left: 3 }, [one_to(6)], 0, Limits { swept_items: 0 })) == 6
   expect trials_passed(sweep(Take { left: 0 }, [])) == 1
@@ -36,7 +36,8 @@ test "a take that promises its whole count fails on an empty source" {
 
 test "an early failure comes at once, however many trials there could have been" {
   limits = Limits { swept_items: each(8, 1 << 56) }
-  swept = sweep(BoldTake {}, List.filled(each(20, 60), each(one_to(6), from_one())), 0, limits)
+  swept =
+    sweep(BoldTake {}, List.filled(each(20, 60), each(one_to(6), counting_from(1))), 0, limits)
   expect not swept.passed() and swept.trials == 1
 }
 
@@ -117,8 +118,8 @@ test "each trial has the sweep's lookahead" {
 }
 
 test "an endless source that's cut short is finite, so the adaptor has to end" {
-  expect check(EndlessChunks {}, [from_one()]).passed()
-  swept = sweep(EndlessChunks {}, [from_one()])
+  expect check(EndlessChunks {}, [counting_from(1)]).passed()
+  swept = sweep(EndlessChunks {}, [counting_from(1)])
   expect swept.trials == 1
   expect swept.failure?.report.findings == [Finding { request: 99, fault: :no_end }]
 }
@@ -135,7 +136,7 @@ Sort is Adaptor {
 }
 
 test "an endless source is tried whole, last of all" {
-  swept = sweep(Sort {}, [from_one()])
+  swept = sweep(Sort {}, [counting_from(1)])
   failure = swept.failure else panic("it passed")
   expect swept.trials == 28 and failure.lengths == [none] and failure.hints == [:absent]
   expect failure.report.findings == [Finding { request: 0, fault: :cut_off(1000) }]
@@ -187,7 +188,7 @@ test "a failing sweep's chart has a line for each source" {
     "",
   ]
   expect sweep(WhilePromised {}, [one_to(6)]).chart().lines()[1] == "Source 0: 1 item, loose hints."
-  expect sweep(Sort {}, [from_one()]).chart().lines()[1] == "Source 0: endless, no hints."
+  expect sweep(Sort {}, [counting_from(1)]).chart().lines()[1] == "Source 0: endless, no hints."
   expect sweep(EndlessChunks { has_ended: true }, []).chart().lines()[..2]
     == ["Failed after 1 trial.", ""]
 }
