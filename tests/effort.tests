@@ -1,7 +1,7 @@
 // How long a varied run may go on. If each went to the end, the time would grow with the square of
 // the input, even for a lazy adaptor.
 
-import laziness { Adaptor, CutOff, Input, Limits, Report, SizeHint, check }
+import laziness { Adaptor, CutOff, Input, Limits, Report, check }
 import random
 import ./machines { Machine, Tape, random_machine, random_picky_machine }
 
@@ -21,21 +21,14 @@ Impatient is Adaptor {
   fn next(edit self, edit input: Input<Int>) -> Int? fails CutOff {
     request = replace(edit @requests_made, @requests_made + 1)
     if @deadline is some(last) and request > last { panic("a varied run went on for too long") }
-    loop {
-      match copy @machine.actions[@machine.state] {
-        :pull(source, _, _, _) => {
-          item = input.pull(source)
-          if @deadline is none and item != @tapes[source].get(@read[source]) {
-            @deadline = @deadlines.get(request)
-          }
-
-          @read[source] += 1
-          @machine.receive(item)
-        }
-        :peek(_, _, _, _) => @machine.receive_hint(SizeHint {})
-        else => return @machine.respond(SizeHint {})
+    @machine.answer(edit input, (source, item) => {
+      if @deadline is none and item != @tapes[source].get(@read[source]) {
+        @deadline = @deadlines.get(request)
       }
-    }
+
+      @read[source] += 1
+      item
+    }, asks_for_hints: false)
   }
 }
 

@@ -25,17 +25,33 @@ pub data Machine {
 
 pub Machine is Adaptor {
   fn next(edit self, edit input: Input<Int>) -> Int? fails CutOff {
-    loop {
-      match copy @actions[@state] {
-        :pull(source, _, _, _) => @receive(input.pull(source))
-        :peek(source, _, _, _) => @receive_hint(input.size_hint(source))
-        :give_hint(source, _) => return @respond(input.size_hint(source))
-        else => return @respond(SizeHint {})
-      }
-    }
+    @answer(edit input, (_, bit) => bit)
   }
 
   fn size_hint(self, sources: [SizeHint]) -> SizeHint { sources[@promises] }
+}
+
+// Answers one request. `to_bit` sees each pull's source and what it got, so a test can watch those.
+// A machine that doesn't ask for hints acts as if they promised nothing.
+pub fn Machine.answer<Item: Owned + Copy>(
+  edit self,
+  edit input: Input<Item>,
+  to_bit: fn(Size, Item?) -> Int?,
+  asks_for_hints: Bool = true,
+) -> Int? fails CutOff {
+  loop {
+    action = copy @actions[@state]
+    var hint = SizeHint {}
+    if asks_for_hints and action is :peek(source, _, _, _) | :give_hint(source, _) {
+      hint = input.size_hint(source)
+    }
+
+    match action {
+      :pull(source, _, _, _) => @receive(to_bit(source, input.pull(source)))
+      :peek(_, _, _, _) => @receive_hint(hint)
+      else => return @respond(hint)
+    }
+  }
 }
 
 pub fn Machine.receive(edit self, item: Int?) {

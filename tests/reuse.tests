@@ -84,25 +84,15 @@ data Strict { machine: Machine, read: List<Size> }
 
 Strict is Adaptor {
   fn next(edit self, edit input: Input<Labeled>) -> Int? fails CutOff {
-    loop {
-      match copy @machine.actions[@machine.state] {
-        :pull(source, _, _, _) => {
-          pulled = input.pull(source)
-          if pulled is some(item) {
-            if item.source != source or (item.position is some(at) and at != @read[source]) {
-              panic("an item is out of place")
-            }
-
-            @read[source] += 1
-          }
-
-          @machine.receive(pulled?.bit)
-        }
-        :peek(source, _, _, _) => @machine.receive_hint(input.size_hint(source))
-        :give_hint(source, _) => return @machine.respond(input.size_hint(source))
-        else => return @machine.respond(SizeHint {})
+    @machine.answer(edit input, (source, pulled) => {
+      item = try pulled
+      if item.source != source or (item.position is some(at) and at != @read[source]) {
+        panic("an item is out of place")
       }
-    }
+
+      @read[source] += 1
+      item.bit
+    })
   }
 
   fn size_hint(self, sources: [SizeHint]) -> SizeHint { @machine.size_hint(sources) }
