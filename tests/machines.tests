@@ -177,6 +177,11 @@ pub fn random_loose_tape(edit rng: random.Rng) -> Tape {
   if tape.is_endless or rng.below(4) == 0 { tape } else { Tape { ..tape, hints: :loose } }
 }
 
+// One in `loose_odds` comes from random_loose_tape, and the rest from random_tape.
+pub fn random_mixed_tape(edit rng: random.Rng, loose_odds: Size = 3) -> Tape {
+  if rng.below(loose_odds) == 0 { random_loose_tape(edit rng) } else { random_tape(edit rng) }
+}
+
 // The same tapes, about half of which are free to read.
 pub fn with_random_marks(edit rng: random.Rng, tapes: [Tape]) -> List<Tape> {
   tapes.map(tape => Tape { ..tape, is_free: rng.below(2) == 0 })

@@ -7,7 +7,7 @@ import laziness {
 import random
 import ./machines {
   Machine, Tape, bit_lists, longer_bit_lists, longest_input, random_loose_tape, random_machine,
-  random_picky_machine, random_tape, with_random_marks,
+  random_mixed_tape, random_picky_machine, random_tape, with_random_marks,
 }
 
 const request_limit = 6
@@ -402,7 +402,7 @@ test "a need that a short input shows is found, whatever the alternatives and th
   var rng = random.new(each(0..10))
   for _ in 0..400 {
     tapes = List.filled_by(sources, _ => {
-      tape = if rng.below(3) == 0 { random_loose_tape(edit rng) } else { random_tape(edit rng) }
+      tape = random_mixed_tape(edit rng)
       Tape { ..tape, alternatives: alternative_lists[rng.below(alternative_lists.size)] }
     })
 
@@ -422,10 +422,7 @@ test "marks take away the overreads of their own sources, and change nothing els
   sources = each(1..=3)
   var rng = random.new(each(0..10))
   for _ in 0..200 {
-    plain = List.filled_by(sources, _ => {
-      if rng.below(3) == 0 { random_loose_tape(edit rng) } else { random_tape(edit rng) }
-    })
-
+    plain = List.filled_by(sources, _ => random_mixed_tape(edit rng))
     marked = with_random_marks(edit rng, plain)
     (machine, lookahead) = (random_machine(edit rng, sources), rng.below(2))
     expect_same_as_model(machine, marked, lookahead, must_end: true)

@@ -2,7 +2,7 @@
 
 import laziness { Adaptor, CutOff, Finding, Input, Limits, SizeHint, Source, check, sweep }
 import random
-import ./machines { Machine, Tape, random_loose_tape, random_machine, random_tape }
+import ./machines { Machine, Tape, random_machine, random_mixed_tape }
 import ./samples { numbers }
 
 const no_reuse = Limits { reuse_items: false }
@@ -102,10 +102,7 @@ test "without reuse, every item is in its own place or is one of its source's al
   count = each(1..=3)
   var rng = random.new(each(0..10))
   for _ in 0..100 {
-    tapes = List.filled_by(count, _ => {
-      if rng.below(2) == 0 { random_loose_tape(edit rng) } else { random_tape(edit rng) }
-    })
-
+    tapes = List.filled_by(count, _ => random_mixed_tape(edit rng, loose_odds: 2))
     var machine = random_machine(edit rng, count)
     if rng.below(3) == 0 { machine = machine.asking_for_hints(count) }
     strict = Strict { machine, read: List.filled(count, 0) }

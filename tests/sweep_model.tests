@@ -2,9 +2,7 @@
 
 import laziness { Adaptor, CutOff, HintKind, Input, Limits, check, sweep }
 import random
-import ./machines {
-  Tape, longest_input, random_loose_tape, random_machine, random_tape, with_random_marks,
-}
+import ./machines { Tape, longest_input, random_machine, random_mixed_tape, with_random_marks }
 
 const hint_kinds: List<HintKind> = [:exact, :loose, :absent]
 
@@ -69,9 +67,7 @@ fn expect_same_as_model<A: Adaptor of Int>(
 }
 
 fn random_tapes(edit rng: random.Rng, count: Size) -> List<Tape> {
-  List.filled_by(count, _ => {
-    if rng.below(3) == 0 { random_loose_tape(edit rng) } else { random_tape(edit rng) }
-  })
+  List.filled_by(count, _ => random_mixed_tape(edit rng))
 }
 
 test "sweeps of made-up adaptors agree with the model" {
