@@ -1,7 +1,7 @@
 // What each answer needed, set against what was read.
 
 import laziness { Adaptor, CutOff, Finding, Input, Limits, Source, check }
-import ./samples { Eager, Multiples, Zip, counting_from, needs, numbers, read_all }
+import ./samples { Eager, Multiples, Runs, Zip, counting_from, needs, numbers, read_all }
 
 test "the items that a filter skips aren't lookahead" (items: List<Int>) {
   expect check(Multiples { of: 3 }, [numbers(items)]).passed()
@@ -74,27 +74,9 @@ test "an end is needed even if it takes many more items to change the answer" {
     .passed()
 }
 
-// Gives the length of each run of equal items.
-data RunLengths { held: Int? = none, is_done: Bool = false }
-
-RunLengths is Adaptor {
-  fn next(edit self, edit input: Input<Int>) -> Int? fails CutOff {
-    var length = if @held is none { 0 } else { 1 }
-    while not @is_done {
-      item = input.pull()
-      @is_done = item is none
-      before = replace(edit @held, item)
-      if before is not none and item != before { return length }
-      length += 1
-    }
-
-    none
-  }
-}
-
 test "the item that ends a run is needed" {
-  report = check(RunLengths {}, [numbers([7, 7, 8])])
-  expect report.passed() and report.outputs() == [2, 1]
+  report = check(Runs {}, [numbers([7, 7, 8])])
+  expect report.passed() and report.outputs() == [(7, 2), (8, 1)]
   expect needs(report) == [3, 4, 4, 4, 4]
 }
 

@@ -3,7 +3,7 @@
 import laziness { Adaptor, CutOff, Finding, Input, Limits, SizeHint, Source, check, sweep }
 import random
 import ./machines { Machine, Tape, random_machine, random_mixed_tape }
-import ./samples { numbers }
+import ./samples { Runs, numbers }
 
 const no_reuse = Limits { reuse_items: false }
 
@@ -31,23 +31,6 @@ test "an adaptor that needs its items in order can be checked without reuse" {
   expect sweep(Gaps {}, [times], 2, no_reuse).chart() == "Passed 15 trials."
   expect check(Gaps {}, [times], 1, no_reuse).findings
     == List.filled_by(3, request => Finding { request, fault: :overread(0, 2) })
-}
-
-// Gives the value and the length of each run of equal items.
-data Runs { held: Int? = none, has_started: Bool = false }
-
-Runs is Adaptor {
-  fn next(edit self, edit input: Input<Int>) -> (Int, Int)? fails CutOff {
-    if not replace(edit @has_started, true) { @held = input.pull() }
-    value = try @held
-    var length = 0
-    while @held == value {
-      @held = input.pull()
-      length += 1
-    }
-
-    (value, length)
-  }
 }
 
 test "a need that only a reused item shows is found by default, and missed without reuse" {

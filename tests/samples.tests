@@ -108,3 +108,40 @@ pub Zip is Adaptor {
     none
   }
 }
+
+// Gives all of each source in turn. It promises what they have left between them.
+pub data Chain { current: Size = 0 }
+
+pub Chain is Adaptor {
+  fn next(edit self, edit input: Input<Int>) -> Int? fails CutOff {
+    while @current < input.source_count() {
+      if input.pull(@current) is some(item) { return item }
+      @current += 1
+    }
+
+    none
+  }
+
+  fn size_hint(self, sources: [SizeHint]) -> SizeHint {
+    at_least = sources.sum(hint => hint.at_least)
+    is_bounded = sources.all(hint => hint.at_most is not none)
+    if is_bounded { SizeHint.exactly(at_least) } else { SizeHint { at_least } }
+  }
+}
+
+// Gives the value and the length of each run of equal items.
+pub data Runs { held: Int? = none, has_started: Bool = false }
+
+pub Runs is Adaptor {
+  fn next(edit self, edit input: Input<Int>) -> (Int, Int)? fails CutOff {
+    if not replace(edit @has_started, true) { @held = input.pull() }
+    value = try @held
+    var length = 0
+    while @held == value {
+      @held = input.pull()
+      length += 1
+    }
+
+    (value, length)
+  }
+}

@@ -1,7 +1,7 @@
 // Adaptors that read several sources.
 
 import laziness { Adaptor, CutOff, Finding, Input, Limits, SizeHint, Source, check }
-import ./samples { Zip, counting_from, needs, numbers, read_all }
+import ./samples { Chain, Zip, counting_from, needs, numbers, read_all }
 
 // A zip that stops once its second source says that it's empty. It may first read the rest of the
 // other one, for nothing.
@@ -107,26 +107,6 @@ test "several sources share one pull limit" {
   expect check(Pulling { sources: [0, 1, 2, 0] }, sources, 9, limits).passed()
   expect check(Pulling { sources: [0, 1, 2, 0, 2] }, sources, 9, limits).findings
     == [Finding { request: 0, fault: :cut_off(3) }]
-}
-
-// Gives all of each source in turn. It promises what they have left between them.
-data Chain { current: Size = 0 }
-
-Chain is Adaptor {
-  fn next(edit self, edit input: Input<Int>) -> Int? fails CutOff {
-    while @current < input.source_count() {
-      if input.pull(@current) is some(item) { return item }
-      @current += 1
-    }
-
-    none
-  }
-
-  fn size_hint(self, sources: [SizeHint]) -> SizeHint {
-    at_least = sources.sum(hint => hint.at_least)
-    is_bounded = sources.all(hint => hint.at_most is not none)
-    if is_bounded { SizeHint.exactly(at_least) } else { SizeHint { at_least } }
-  }
 }
 
 test "an adaptor's hint is worked out from each source's own" {

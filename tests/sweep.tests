@@ -1,7 +1,9 @@
 // Sweeps that find what a check of the given sources misses.
 
 import laziness { Adaptor, CutOff, Finding, Input, Limits, SizeHint, Source, Sweep, check, sweep }
-import ./samples { EndlessChunks, Identity, Take, Zip, counting_from, numbers, one_to, read_all }
+import ./samples {
+  Chain, EndlessChunks, Identity, Take, Zip, counting_from, numbers, one_to, read_all,
+}
 
 fn two_pairs() -> List<Source<Int>> { [numbers([1, 2]), numbers([7, 8])] }
 
@@ -85,18 +87,11 @@ test "a chunker that mishandles a remainder fails on one item, which can be chec
   expect check(ForgetfulChunks {}, failure.sources) == failure.report
 }
 
-// Gives all of each source in turn, and takes a missing upper bound for 0.
-data HastyChain { current: Size = 0 }
+// A chain that takes a missing upper bound for 0.
+data HastyChain { steps: Chain = Chain {} }
 
 HastyChain is Adaptor {
-  fn next(edit self, edit input: Input<Int>) -> Int? fails CutOff {
-    while @current < input.source_count() {
-      if input.pull(@current) is some(item) { return item }
-      @current += 1
-    }
-
-    none
-  }
+  fn next(edit self, edit input: Input<Int>) -> Int? fails CutOff { @steps.next(edit input) }
 
   fn size_hint(self, sources: [SizeHint]) -> SizeHint {
     SizeHint { at_most: sources.sum(hint => hint.at_most else 0) }
