@@ -3,7 +3,7 @@
 import laziness { Adaptor, CutOff, Finding, Input, Limits, check }
 import sim
 import tasks
-import ./samples { Eager, Forward, Multiples, counting_from, numbers }
+import ./samples { Chain, Eager, Forward, Multiples, Pulling, counting_from, numbers }
 
 test "each request is charged with its own pulls" {
   report = check(Multiples { of: 2 }, [numbers([1, 2, 4, 5, 7])])
@@ -24,6 +24,12 @@ test "by default a long finite source is followed to its end" {
   expect check(Multiples { of: 1 }, [numbers(List.filled(300, 1))]).reached_end()
 }
 
+test "by default there are 100 more requests than all the finite sources have items" {
+  finite = [numbers([1]), numbers(List.filled(150, 2)).without_hints()]
+  expect check(Chain {}, finite).reached_end()
+  expect check(Chain {}, finite.list() + [counting_from(0), numbers([3, 4])]).requests.size == 253
+}
+
 test "reading all of an endless source is cut off and reported" {
   report = check(Eager {}, [counting_from(0)])
   expect report.findings == [Finding { request: 0, fault: :cut_off(1000) }]
@@ -35,6 +41,14 @@ test "a request may use exactly its limit" {
   expect check(Multiples { of: 5 }, [counting_from(0)], limits: limits).passed()
   expect check(Multiples { of: 6 }, [counting_from(0)], limits: limits).findings
     == [Finding { request: 1, fault: :cut_off(5) }]
+}
+
+test "several sources share one pull limit" {
+  sources = [counting_from(0), counting_from(0), numbers([])]
+  limits = Limits { requests: 1, pulls_per_request: 3 }
+  expect check(Pulling { sources: [0, 1, 2, 0] }, sources, 9, limits).passed()
+  expect check(Pulling { sources: [0, 1, 2, 0, 2] }, sources, 9, limits).findings
+    == [Finding { request: 0, fault: :cut_off(3) }]
 }
 
 test "a finite source may be longer than the pull limit" {
@@ -90,6 +104,17 @@ test "passing a request on to a source that has ended is reported" {
     Finding { request: 3, fault: :pull_after_end(0, 1) },
   ]
   expect check(Forward {}, [numbers([1])], limits: Limits { requests_after_end: 0 }).passed()
+}
+
+test "pulls after an end are counted, and blamed on the source that they were made on" {
+  sources = [numbers([5]), numbers([]), numbers([])]
+  one_request = Limits { requests: 1 }
+  expect check(Pulling { sources: [0, 1, 2, 2, 1, 2, 1, 2, 2] }, sources, 1, one_request).findings
+    == [
+      Finding { request: 0, fault: :pull_after_end(1, 2) },
+      Finding { request: 0, fault: :pull_after_end(2, 4) },
+      Finding { request: 0, fault: :no_end },
+    ]
 }
 
 // Stops at a zero, but forgets that it has.

@@ -1,7 +1,7 @@
 // Size hints, set against the items that followed them.
 
 import laziness { Adaptor, CutOff, Finding, Input, Limits, Report, SizeHint, Source, check }
-import ./samples { Identity, Multiples, counting_from, numbers }
+import ./samples { Chain, Identity, Multiples, counting_from, numbers }
 
 // Keeps the multiples of a number, and always gives the same hint.
 data Promising { hint: SizeHint, multiples: Multiples = Multiples { of: 1 } }
@@ -43,6 +43,18 @@ test "a loose hint is one out on each side, and never below 0" {
   expect report.passed()
   expect report.requests.map(request => "{request.hint}")
     == ["2 to 4", "1 to 3", "0 to 2", "0 to 1", "0 to 1", "0 to 1"]
+}
+
+test "an adaptor's hint is worked out from each source's own" {
+  report = check(Chain {}, [numbers([1, 2]), numbers([3, 4, 5])])
+  expect report.passed()
+  expect report.requests.map(request => request.hint)
+    == [5, 4, 3, 2, 1, 0, 0, 0].map(left => SizeHint.exactly(left))
+
+  partly = check(Chain {}, [numbers([1]).without_hints(), numbers([2, 3])])
+  expect partly.passed()
+  expect partly.requests.map(request => request.hint)
+    == [2, 2, 1, 0, 0, 0].map(at_least => SizeHint { at_least })
 }
 
 fn first_hint(source: Source<Int>) -> Text { "{check(Identity {}, [source]).requests[0].hint}" }

@@ -1,7 +1,7 @@
 // What each answer needed, set against what was read.
 
 import laziness { Adaptor, CutOff, Finding, Input, Limits, Source, check }
-import ./samples { Eager, Multiples, Runs, Zip, counting_from, needs, numbers, read_all }
+import ./samples { Eager, Multiples, Pulling, Runs, Zip, counting_from, needs, numbers, read_all }
 
 test "the items that a filter skips aren't lookahead" (items: List<Int>) {
   expect check(Multiples { of: 3 }, [numbers(items)]).passed()
@@ -86,6 +86,17 @@ test "a zip only overreads when it loses an item of its first source" {
   report = check(Zip {}, [counting_from(0), numbers([2])])
   expect report.findings == [Finding { request: 1, fault: :overread(0, 1) }]
   expect needs(report, 0) == [1, 1, 1, 1] and needs(report, 1) == [1, 2, 2, 2]
+}
+
+test "each source's overread is measured and reported by itself" {
+  sources = [counting_from(0), counting_from(0), counting_from(0)]
+  one_request = Limits { requests: 1 }
+  adaptor = Pulling { sources: [0, 2, 1, 2, 0, 2, 1] }
+  expect check(adaptor, sources, 0, one_request).findings.map(finding => finding.fault)
+    == [:overread(0, 1), :overread(1, 2), :overread(2, 3)]
+  expect check(adaptor, sources, 2, one_request).findings.map(finding => finding.fault)
+    == [:overread(2, 3)]
+  expect check(adaptor, sources, 3, one_request).passed()
 }
 
 // Reads one item more than it needs, and gives a NaN for each pair.

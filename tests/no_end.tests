@@ -1,7 +1,7 @@
 // Adaptors that use up their requests without saying that they're done.
 
 import laziness { Adaptor, CutOff, Finding, Input, Limits, check }
-import ./samples { EndlessChunks, Take, counting_from, numbers }
+import ./samples { Chain, EndlessChunks, Take, counting_from, numbers }
 
 fn no_end(request: Size) -> List<Finding> { [Finding { request, fault: :no_end }] }
 
@@ -69,6 +69,11 @@ test "a cycle only passes if it needn't end" {
 
 test "one endless source lets an adaptor off, even if it's never read" {
   expect check(Cycle {}, [numbers([1, 2, 3]), counting_from(0)]).passed()
+}
+
+test "a chain that goes on into an endless source needn't end" {
+  report = check(Chain {}, [numbers([1, 2]), counting_from(0)])
+  expect report.passed() and not report.reached_end()
 }
 
 fn take_three(requests: Size) -> List<Finding> {

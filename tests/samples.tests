@@ -109,6 +109,21 @@ pub Zip is Adaptor {
   }
 }
 
+// A zip that stops once its second source says that it's empty. It may first read the rest of the
+// other one, for nothing.
+pub data HintedZip { is_wasteful: Bool, zip: Zip = Zip {} }
+
+pub HintedZip is Adaptor {
+  fn next(edit self, edit input: Input<Int>) -> (Int, Int)? fails CutOff {
+    if not @zip.is_done and input.size_hint(1).at_most == 0 {
+      if @is_wasteful { _ = read_all(edit input) }
+      @zip.is_done = true
+    }
+
+    @zip.next(edit input)
+  }
+}
+
 // Gives all of each source in turn. It promises what they have left between them.
 pub data Chain { current: Size = 0 }
 
@@ -143,5 +158,14 @@ pub Runs is Adaptor {
     }
 
     (value, length)
+  }
+}
+
+// Makes the same pulls for every request, and gives what the first of them got.
+pub data Pulling { sources: List<Size> }
+
+pub Pulling is Adaptor {
+  fn next(edit self, edit input: Input<Int>) -> Int? fails CutOff {
+    @sources.map(source => input.pull(source))[0]
   }
 }

@@ -1,7 +1,7 @@
 // Needs that only show when the sources stop soon after the pull.
 
-import laziness { Adaptor, CutOff, Finding, Input, Source, check, sweep }
-import ./samples { needs, one_to, numbers }
+import laziness { Adaptor, CutOff, Finding, Input, Limits, Source, check, sweep }
+import ./samples { Zip, counting_from, needs, numbers, one_to }
 
 // Gives one output, which says whether both of its sources are empty.
 data BothEmpty { is_done: Bool = false }
@@ -15,6 +15,21 @@ BothEmpty is Adaptor {
 
 test "a source that was never touched might have been empty" {
   expect check(BothEmpty {}, [numbers([5]), numbers([6])]).findings == []
+}
+
+// Gives one output, which says whether either of its sources has an item.
+data HasAny { is_done: Bool = false }
+
+HasAny is Adaptor {
+  fn next(edit self, edit input: Input<Int>) -> Bool? fails CutOff {
+    if replace(edit @is_done, true) { return none }
+    input.pull(0) is not none or input.pull(1) is not none
+  }
+}
+
+test "a first item is needed, though a source that was never touched has one too" {
+  sources = [numbers([1]), numbers([2])]
+  expect check(HasAny {}, sources, limits: Limits { varied_items: each(0, 100) }).findings == []
 }
 
 // Gives one output, which says whether any source has a 1. It stops at the first.
@@ -62,6 +77,44 @@ Surplus is Adaptor {
 
 test "a long source might have ended where it had been read to" {
   expect check(Surplus {}, [numbers([5, 6]), one_to(200)]).findings == []
+}
+
+// Gives as many items of its second source as the first says, or one if that has ended.
+data SizedChunks {}
+
+SizedChunks is Adaptor {
+  fn next(edit self, edit input: Input<Int>) -> List<Int>? fails CutOff {
+    var chunk = List<Int>()
+    for _ in 0..(input.pull(0) else 1) { chunk.push(try input.pull(1)) }
+    chunk
+  }
+}
+
+test "an endless source might have ended where it had been read to" {
+  limits = Limits { requests: 1, pulls_per_request: 1 }
+  expect check(SizedChunks {}, [Source.finite([1], [2]), counting_from(0)], 0, limits).passed()
+}
+
+test "another source might have had one more item, even if the limits ask for none" {
+  sources = [numbers([1]), numbers([2])]
+  expect check(Zip {}, sources, limits: Limits { varied_items: 0 }).findings == []
+}
+
+// Gives one output. That's 0 if its first source has an item, and otherwise the least that the
+// second promises.
+data HintIfEmpty { is_done: Bool = false }
+
+HintIfEmpty is Adaptor {
+  fn next(edit self, edit input: Input<Int>) -> Int? fails CutOff {
+    if replace(edit @is_done, true) { return none }
+    if input.pull(0) is none { input.size_hint(1).at_least } else { 0 }
+  }
+}
+
+test "one more item in another source may only show in its hint" {
+  report = check(HintIfEmpty {}, [numbers([1]), numbers([])])
+  expect report.findings == []
+  expect report.requests[0].demands[0].needed == 1
 }
 
 // Gives the items of source 0, until the flag that goes with one in source 1 is 0.
