@@ -1,7 +1,7 @@
 // While one source is varied, the others may be any that the adaptor couldn't have told from them.
 
-import laziness { Adaptor, CutOff, Finding, Input, check }
-import ./samples { HintedZip, Zip, needs, numbers }
+import laziness { Adaptor, CutOff, Finding, Input, Limits, Source, check }
+import ./samples { HintedZip, Zip, counting_from, needs, numbers }
 
 test "reading on is an overread once another source's hint has settled the answer" {
   sources = [numbers([1, 2, 3, 4, 5, 6]), numbers([7])]
@@ -93,4 +93,72 @@ LateCuriousZip is Adaptor {
 
 test "a pull stays needed if a later request asks for the other source's hint" {
   expect check(LateCuriousZip {}, [numbers([1]), numbers([2])]).findings == []
+}
+
+// A short input adds at most one item to the other sources, and never reuses one. The tests below
+// each take more than that, so that only a lookalike can satisfy them.
+
+// Gives one output, which says whether its first source is empty and its second promises two items.
+data PromisesTwo { is_done: Bool = false }
+
+PromisesTwo is Adaptor {
+  fn next(edit self, edit input: Input<Int>) -> Bool? fails CutOff {
+    if replace(edit @is_done, true) { return none }
+    input.pull(0) is none and input.size_hint(1).at_least >= 2
+  }
+}
+
+test "a source whose hint hadn't been asked for may change its size while another is varied" {
+  expect check(PromisesTwo {}, [numbers([1]), numbers([])]).findings == []
+}
+
+// Takes a count from its first source, and says whether the second has that many items. A count of
+// 0 gets false.
+data HasCount {}
+
+HasCount is Adaptor {
+  fn next(edit self, edit input: Input<Int>) -> Bool? fails CutOff {
+    count = input.pull(0) else 0
+    for _ in 0..count { _ = input.pull(1) else return false }
+    count > 0
+  }
+}
+
+test "a need is found even if showing it takes more of an endless source than the limit allows" {
+  limits = Limits { requests: 1, pulls_per_request: 1 }
+  expect check(HasCount {}, [Source.finite([0], [2]), counting_from(1)], 0, limits).findings == []
+}
+
+// Pulls on three sources in order, and is done at the first end.
+data ZipOfThree { zip: Zip = Zip {} }
+
+ZipOfThree is Adaptor {
+  fn next(edit self, edit input: Input<Int>) -> (Int, Int, Int)? fails CutOff {
+    (first, second) = try @zip.next(edit input)
+    third = input.pull(2)
+    @zip.is_done = third is none
+    (first, second, try third)
+  }
+}
+
+const no_more_items = Limits { varied_items: 0 }
+
+test "the other sources may each be one item longer, even if the limits ask for none" {
+  sources = [numbers([1]), numbers([2]), numbers([3])]
+  expect check(ZipOfThree {}, sources, limits: no_more_items).findings == []
+}
+
+// Gives one output, which says whether its first source begins with a tie and its second is empty.
+data TieAndEmpty { is_done: Bool = false }
+
+TieAndEmpty is Adaptor {
+  fn next(edit self, edit input: Input<Int>) -> Bool? fails CutOff {
+    if replace(edit @is_done, true) { return none }
+    input.pull(0) is some(first) and input.pull(0) == first and input.pull(1) is none
+  }
+}
+
+test "if the limits ask for no more items, the other sources may also end where they were read to" {
+  sources = [numbers([5, 6]), numbers([2])]
+  expect check(TieAndEmpty {}, sources, limits: no_more_items).findings == []
 }
