@@ -1,5 +1,5 @@
 import laziness { Finding, Limits, Request, SizeHint, check }
-import ./samples { Eager, Forward, Multiples, Zip, counting_from, numbers }
+import ./samples { ChunkSums, Eager, Forward, Multiples, Zip, counting_from, numbers }
 
 test "a lazy adaptor's pulls are all marked as needed" {
   expect check(Multiples { of: 2 }, [numbers([1, 2, 4, 5])]).chart() == """
@@ -63,6 +63,15 @@ test "a long bar is shortened, and says how long it was" {
     Request 0 was cut off at the limit of 1,000 pulls.
     Failed, with 1 finding. The run stopped before the adaptor's end.
     """
+}
+
+fn first_row(chunk_size: Size) -> Text {
+  check(ChunkSums(chunk_size), [counting_from(1)]).chart().lines()[1]
+}
+
+test "a bar of 20 is the longest that's drawn in full" {
+  expect first_row(chunk_size: 20).ends_with(" ####################")
+  expect first_row(chunk_size: 21).ends_with(" ####################(21)")
 }
 
 test "pulls after the end have their own mark" {

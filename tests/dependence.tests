@@ -29,6 +29,23 @@ test "a source is made longer by one item, even if the limits ask for none" {
     == [Finding { request: 0, fault: :depends_on_unread(0) }]
 }
 
+// Pairs each item with the least that its source then promises.
+data WithCountLeft { is_done: Bool = false }
+
+WithCountLeft is Adaptor {
+  fn next(edit self, edit input: Input<Int>) -> (Int, Int)? fails CutOff {
+    if @is_done { return none }
+    item = input.pull()
+    @is_done = item is none
+    (try item, input.size_hint().at_least)
+  }
+}
+
+test "only the first answer that a size changes is reported" {
+  expect check(WithCountLeft {}, [numbers([5, 6, 7])]).findings
+    == [Finding { request: 0, fault: :depends_on_unread(0) }]
+}
+
 // Drops the last item of its second source, which it finds by the hint.
 data DropLast {}
 

@@ -1,7 +1,10 @@
 // What each answer needed, set against what was read.
 
 import laziness { Adaptor, CutOff, Finding, Input, Limits, Source, check }
-import ./samples { Eager, Multiples, Pulling, Runs, Zip, counting_from, needs, numbers, read_all }
+import ./samples {
+  ChunkSums, Chunks, Eager, Multiples, Pulling, Runs, Zip, counting_from, needs, numbers, one_to,
+  read_all,
+}
 
 test "the items that a filter skips aren't lookahead" (items: List<Int>) {
   expect check(Multiples { of: 3 }, [numbers(items)]).passed()
@@ -54,24 +57,17 @@ test "an item that's pulled and thrown away is an overread, after the last outpu
   ]
 }
 
-// Gives whole chunks, and drops what's left over.
-data Chunks { size: Size, is_done: Bool = false }
-
-Chunks is Adaptor {
-  fn next(edit self, edit input: Input<Int>) -> List<Int>? fails CutOff {
-    var chunk = List<Int>()
-    while not @is_done and chunk.size < @size {
-      if input.pull() is some(item) { chunk.push(item) } else { @is_done = true }
-    }
-
-    if @is_done { none } else { chunk }
-  }
-}
-
 test "an end is needed even if it takes many more items to change the answer" {
   expect check(Chunks { size: 50 }, [numbers([1, 2])]).passed()
   expect check(Chunks { size: 500 }, [numbers([1, 2])], limits: Limits { varied_items: 500 })
     .passed()
+}
+
+test "a chunk that's longer than varied_items needs that raised" {
+  (sums, source) = (ChunkSums(128), one_to(256))
+  expect check(sums, [source], limits: Limits { varied_items: 127 }).findings
+    == [Finding { request: 2, fault: :overread(0, 1) }]
+  expect check(sums, [source], limits: Limits { varied_items: 128 }).findings == []
 }
 
 test "the item that ends a run is needed" {

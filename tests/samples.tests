@@ -81,6 +81,31 @@ pub Take is Adaptor {
   }
 }
 
+// Gives whole chunks, and drops what's left over.
+pub data Chunks { size: Size, is_done: Bool = false }
+
+pub Chunks is Adaptor {
+  fn next(edit self, edit input: Input<Int>) -> List<Int>? fails CutOff {
+    var chunk = List<Int>()
+    while not @is_done and chunk.size < @size {
+      if input.pull() is some(item) { chunk.push(item) } else { @is_done = true }
+    }
+
+    if @is_done { none } else { chunk }
+  }
+}
+
+// Gives the sum of each whole chunk.
+pub data ChunkSums { chunks: Chunks }
+
+pub fn ChunkSums.new(size: Size) -> ChunkSums { ChunkSums { chunks: Chunks { size } } }
+
+pub ChunkSums is Adaptor {
+  fn next(edit self, edit input: Input<Int>) -> Int? fails CutOff {
+    @chunks.next(edit input)?.sum()
+  }
+}
+
 // Gives chunks of two, but forgets to stop, and so goes on with empty ones.
 pub data EndlessChunks { has_ended: Bool = false }
 

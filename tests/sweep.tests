@@ -119,6 +119,22 @@ test "an endless source that's cut short is finite, so the adaptor has to end" {
   expect swept.failure?.report.findings == [Finding { request: 99, fault: :no_end }]
 }
 
+// Passes its input on, and promises nothing.
+data PassOn { steps: Identity = Identity {} }
+
+PassOn is Adaptor {
+  fn next(edit self, edit input: Input<Int>) -> Int? fails CutOff { @steps.next(edit input) }
+}
+
+test "there have to be enough requests to end on the longest cut of an endless source" {
+  expect trials_passed(sweep(PassOn {}, [counting_from(1)], 0, Limits { requests: 9 })) == 28
+
+  swept = sweep(PassOn {}, [counting_from(1)], 0, Limits { requests: 8 })
+  failure = swept.failure else panic("it passed")
+  expect swept.trials == 25 and failure.lengths == [8] and failure.hints == [:exact]
+  expect failure.report.findings == [Finding { request: 7, fault: :no_end }]
+}
+
 // Gives its input in order. It has no faults.
 data Sort { waiting: List<Int>? = none }
 
@@ -151,6 +167,48 @@ test "taking a lower bound of 0 for the end depends on unread input" {
   failure = swept.failure else panic("it passed")
   expect swept.trials == 5 and failure.lengths == [1] and failure.hints == [:loose]
   expect failure.report.findings == [Finding { request: 0, fault: :depends_on_unread(0) }]
+}
+
+// Passes items on until its source's upper bound is 0 or missing.
+data WhileBounded { steps: Identity = Identity {} }
+
+WhileBounded is Adaptor {
+  fn next(edit self, edit input: Input<Int>) -> Int? fails CutOff {
+    if (input.size_hint().at_most else 0) == 0 { none } else { @steps.next(edit input) }
+  }
+}
+
+test "outputs aren't compared between trials" {
+  expect check(WhileBounded {}, [one_to(3)]).outputs() == [1, 2, 3]
+  expect check(WhileBounded {}, [one_to(3).without_hints()]).outputs() == []
+  expect trials_passed(sweep(WhileBounded {}, [one_to(3)])) == 12
+}
+
+// Loads source 1, and gives the items of source 0 that are in it. It's done if source 1 is empty.
+data Join { keys: List<Int>? = none, is_done: Bool = false }
+
+Join is Adaptor {
+  fn next(edit self, edit input: Input<Int>) -> Int? fails CutOff {
+    keys = copy @keys else read_all(edit input, 1)
+    @keys = keys
+    while not @is_done and not keys.is_empty() {
+      item = input.pull(0) else break
+      if keys.has(item) { return item }
+    }
+
+    @is_done = true
+    none
+  }
+}
+
+test "the alternatives have to suit every trial" {
+  keys = numbers([7, 8, 9]).free_to_read()
+  expect trials_passed(sweep(Join {}, [Source.finite([7, 1, 2], [0, 7]), keys])) == 144
+
+  swept = sweep(Join {}, [Source.finite([7, 1, 2], [0, 9]), keys])
+  failure = swept.failure else panic("it passed")
+  expect swept.trials == 10 and failure.lengths == [0, 1] and failure.hints == [:exact, :exact]
+  expect failure.report.findings == [Finding { request: 0, fault: :overread(0, 1) }]
 }
 
 test "a passing sweep's chart is one line" {
