@@ -14,7 +14,7 @@ pub type Experiment<A: Adaptor> {
   claim is_faithful(@steps, @sources, @limits.pulls_per_request) and only_learns(@steps)
 
 // A request that a varied run answered differently, and how far that run had read each source.
-type Change { request: Size, read: List<Size> }
+type Difference { request: Size, read: List<Size> }
 
 pub fn Experiment.new(
   adaptor: A,
@@ -64,7 +64,7 @@ pub fn Experiment.needs(self, source: Size) -> List<Size> {
 
       // The last position's short inputs have been tried already.
       is_immediate =
-        position + 1 < read and @changes_on_short_input(start, source, position, reader)
+        position + 1 < read and @differs_on_short_input(start, source, position, reader)
       first = if is_immediate {
         reader
       } else {
@@ -94,7 +94,7 @@ fn Experiment.immediate_needs(self, source: Size) -> List<Size> {
     read = step.read[source]
     if read == @read_before(reader, source) { continue }
     @advance(edit start, reader)
-    if @changes_on_short_input(start, source, read - 1, reader) { needs[reader] = read }
+    if @differs_on_short_input(start, source, read - 1, reader) { needs[reader] = read }
   }
 
   needs
@@ -149,20 +149,20 @@ fn Experiment.first_to_need(
   proved require @is_before(start, source, position)
 
   claim result >= to
-    or any Experiment<A>.first_change(_, forked, varied, _) returned some(change) {
-      change.request <= result
+    or any Experiment<A>.first_difference(_, forked, tried, _) returned some(difference) {
+      difference.request <= result
         and @is_before(forked, source, position)
-        and @only_varies(varied, source, position, change.request)
+        and @only_varies(tried, source, position, difference.request)
     }
 
   var first = to
   for varied in @sources[source].variations(position, @limits.varied_items, @limits.reuse_items) {
-    sources = with_source(@sources, source, varied)
-    if @first_change(start, sources, first) is some(change) { first = change.request }
+    tried = with_source(@sources, source, varied)
+    if @first_difference(start, tried, first) is some(difference) { first = difference.request }
     if first <= from { return from }
 
     // The answers may only have stayed the same because of what the other sources happened to hold.
-    strays = @requests_that_stray(start, sources, source, first).filter(request => request >= from)
+    strays = @requests_that_stray(start, tried, source, first).filter(request => request >= from)
     for tail_size in @tail_sizes() {
       first = @first_among_lookalikes(start, source, varied, strays, tail_size, first)
     }
@@ -170,7 +170,7 @@ fn Experiment.first_to_need(
     // A loose hint doesn't settle a size, whether the items are the real ones or a lookalike's.
     for request in strays {
       if request >= first { break }
-      if @changes_at_other_sizes(start, source, varied, request) { first = request }
+      if @differs_at_other_sizes(start, source, varied, request) { first = request }
     }
 
     if first == from { break }
@@ -182,7 +182,7 @@ fn Experiment.first_to_need(
 // Whether an answer up to a request changes on a short input. In one of those, a source stops at a
 // position and the open ones stop where they had been read to. Then up to two alternatives are
 // added, of which at most one goes to another source.
-fn Experiment.changes_on_short_input(
+fn Experiment.differs_on_short_input(
   self,
   start: Run<A>,
   source: Size,
@@ -190,8 +190,8 @@ fn Experiment.changes_on_short_input(
   request: Size,
 ) -> Bool {
   claim if result {
-    any Experiment<A>.first_change(_, forked, tried, _) returned some(change) {
-      change.request <= request
+    any Experiment<A>.first_difference(_, forked, tried, _) returned some(difference) {
+      difference.request <= request
         and identical(forked, start)
         and @only_varies(tried, source, position, request)
     }
@@ -201,7 +201,7 @@ fn Experiment.changes_on_short_input(
   var short = @ended_where_read(request)
   for tail in [List<A.In>()].list() + own.alternatives.map(item => [item].list()) {
     short[source] = own.ending_with(position, tail)
-    if @first_change(start, short, request + 1) is not none { return true }
+    if @first_difference(start, short, request + 1) is not none { return true }
 
     // One more item only matters in a source whose size the run could tell.
     for index in sources_measured(start, short, request + 1) {
@@ -214,8 +214,8 @@ fn Experiment.changes_on_short_input(
           @sources[index].ending_with(step.read[index], [item])
         }
 
-        sources = with_source(short, index, longer)
-        if @first_change(start, sources, request + 1) is not none { return true }
+        tried = with_source(short, index, longer)
+        if @first_difference(start, tried, request + 1) is not none { return true }
       }
     }
   }
@@ -274,8 +274,8 @@ fn Experiment.first_among_lookalikes(
 ) -> Size {
   claim result <= to
   claim result == to
-    or any Experiment<A>.first_change(_, forked, tried, _) returned some(change) {
-      change.request <= result
+    or any Experiment<A>.first_difference(_, forked, tried, _) returned some(difference) {
+      difference.request <= result
         and identical(forked, start)
         and @only_swaps(tried, source, varied, result)
     }
@@ -283,13 +283,13 @@ fn Experiment.first_among_lookalikes(
   var next_to_try = 0
   for request in requests {
     if request < next_to_try or request >= to { continue }
-    imagined = with_source(@lookalikes(request, tail_size), source, varied)
-    change = @first_change(start, imagined, to) else break
-    if change.request <= request { return request }
+    tried = with_source(@lookalikes(request, tail_size), source, varied)
+    difference = @first_difference(start, tried, to) else break
+    if difference.request <= request { return request }
 
-    // The adaptor may have told these lookalikes from the real sources by then, so this change
-    // proves nothing. But it says which request is worth trying next.
-    next_to_try = change.request
+    // The adaptor may have told these lookalikes from the real sources by then, so this
+    // difference proves nothing. But it says which request is worth trying next.
+    next_to_try = difference.request
   }
 
   to
@@ -297,7 +297,7 @@ fn Experiment.first_among_lookalikes(
 
 // Whether a varied source changes an answer by a request, if the others whose loose hints had been
 // asked for have any sizes that those allow.
-fn Experiment.changes_at_other_sizes(
+fn Experiment.differs_at_other_sizes(
   self,
   start: Run<A>,
   source: Size,
@@ -308,8 +308,8 @@ fn Experiment.changes_at_other_sizes(
   proved require @limits.reuse_items or varied.keeps_places(@sources[source])
 
   claim if result {
-    any Experiment<A>.first_change(_, forked, tried, _) returned some(change) {
-      change.request <= request
+    any Experiment<A>.first_difference(_, forked, tried, _) returned some(difference) {
+      difference.request <= request
         and identical(forked, start)
         and @only_swaps(tried, source, varied, request)
     }
@@ -325,9 +325,9 @@ fn Experiment.changes_at_other_sizes(
   choices = unsettled.map(index => @sources[index].alternatives.size).max() else return false
   for others in [@sources].list()
       + @tail_sizes().map(tail_size => @lookalikes(request, tail_size)) {
-    sources = with_source(others, source, varied)
+    tried = with_source(others, source, varied)
     for choice in 0..choices {
-      if @changes_when_stretched(start, sources, unsettled, choice, request) { return true }
+      if @differs_when_stretched(start, tried, unsettled, choice, request) { return true }
     }
   }
 
@@ -336,7 +336,7 @@ fn Experiment.changes_at_other_sizes(
 
 // Tries some sources at every combination of sizes that a run could tell apart. They start at their
 // longest, and each item that a run gets where one might have ended leads to a run in which it did.
-fn Experiment.changes_when_stretched(
+fn Experiment.differs_when_stretched(
   self,
   start: Run<A>,
   sources: [Source<A.In>],
@@ -348,8 +348,8 @@ fn Experiment.changes_when_stretched(
 
   claim before Run<A>.fork(_, tried) { @may_serve(tried) }
   claim if result {
-    any Experiment<A>.first_change(_, forked, tried, _) returned some(change) {
-      change.request <= request
+    any Experiment<A>.first_difference(_, forked, tried, _) returned some(difference) {
+      difference.request <= request
         and identical(forked, start)
         and @only_stretches(tried, sources, unsettled, request)
     }
@@ -369,7 +369,7 @@ fn Experiment.changes_when_stretched(
   // Each run comes with how many of its first pulls have already been tried both ways.
   var waiting: List<(List<Source<A.In>>, Size)> = [(longest, 0)]
   while waiting.pop() is some((stretched, settled)) {
-    if @first_change(start, stretched, request + 1) is not none { return true }
+    if @first_difference(start, stretched, request + 1) is not none { return true }
     for at, pull in pulls_made(start, stretched, request + 1) {
       invariant every entry in waiting { @only_stretches(entry.0, sources, unsettled, request) }
       invariant every entry in waiting { @may_serve(entry.0) }
@@ -403,7 +403,7 @@ fn Experiment.requests_that_stray(
   self,
   start: Run<A>,
   sources: [Source<A.In>],
-  varied: Size,
+  source: Size,
   count: Size,
 ) -> List<Size> {
   if sources.size == 1 { return [] }
@@ -415,7 +415,7 @@ fn Experiment.requests_that_stray(
       return strays + List.filled_by(count - request, at => request + at)
     }
 
-    if knows_more(step, @steps[request], varied) { strays.push(request) }
+    if knows_more(step, @steps[request], source) { strays.push(request) }
   }
 
   strays
@@ -443,8 +443,8 @@ pub fn Experiment.dependent_requests(self, source: Size) -> Set<Size> {
   // A dependence is only reported if a second run shows it, without reading what was changed.
   claim every request in result {
     request < @answered().size
-      and any Experiment<A>.first_change(_, start, varied, _) returned some(change) {
-        change.request == request and @is_unread_change(start, varied, source, change)
+      and any Experiment<A>.first_difference(_, start, tried, _) returned some(difference) {
+        difference.request == request and @is_unread_change(start, tried, source, difference)
       }
   }
 
@@ -478,17 +478,17 @@ pub fn Experiment.dependent_requests(self, source: Size) -> Set<Size> {
     if count == 0 or not answered[count - 1].hints_seen.has(source) { continue }
 
     @advance(edit start, count - 1)
-    varied = with_source(@sources, source, @sources[source].resized(size))
-    change = @first_change(start, varied, count) else continue
+    tried = with_source(@sources, source, @sources[source].resized(size))
+    difference = @first_difference(start, tried, count) else continue
 
     // If the second run went on to read the varied part, it had a fair reason to differ. So it's
     // fine to skip the last pull on a source whose hint says that it's empty.
-    if change.read[source] <= shared {
+    if difference.read[source] <= shared {
       prove @is_before(start, source, shared)
-      prove @only_varies(varied, source, shared, change.request)
-      prove @steps[change.request].read[source] <= shared
-      prove @is_unread_change(start, varied, source, change)
-      dependent.add(change.request)
+      prove @only_varies(tried, source, shared, difference.request)
+      prove @steps[difference.request].read[source] <= shared
+      prove @is_unread_change(start, tried, source, difference)
+      dependent.add(difference.request)
     }
   }
 
@@ -497,22 +497,29 @@ pub fn Experiment.dependent_requests(self, source: Size) -> Set<Size> {
 
 // Carries a varied run on until it has made `count` requests, and finds the first that's answered
 // differently. Being cut off isn't an answer, so it shows nothing.
-fn Experiment.first_change(self, start: Run<A>, sources: [Source<A.In>], count: Size) -> Change? {
+fn Experiment.first_difference(
+  self,
+  start: Run<A>,
+  sources: [Source<A.In>],
+  count: Size,
+) -> Difference? {
   claim before Run<A>.request(run) { identical(run.input.sources, sources) }
-  claim if result is some(change) {
-    start.requests_made <= change.request < count
-      and Run<A>.request.calls.size == change.request - start.requests_made + 1
+  claim if result is some(difference) {
+    start.requests_made <= difference.request < count
+      and Run<A>.request.calls.size == difference.request - start.requests_made + 1
       and last Run<A>.request returned step
       and step.answer is not :cut_off
-      and step.answer != @steps[change.request].answer
-      and step.read == change.read
+      and step.answer != @steps[difference.request].answer
+      and step.read == difference.read
   }
 
   var run = start.fork(sources)
   for request in run.requests_made..count {
     step = run.request()
     if step.answer is :cut_off { return none }
-    if differs(step.answer, @steps[request].answer) { return Change { request, read: step.read } }
+    if differs(step.answer, @steps[request].answer) {
+      return Difference { request, read: step.read }
+    }
   }
 
   none
@@ -541,10 +548,10 @@ spec fn Experiment.is_lookalike(self, source: Source<A.In>, index: Int, request:
 // the answers up to a request.
 spec fn Experiment.is_shown(self, source: Int, request: Int, need: Int) -> Bool {
   need == 0
-    or any Experiment<A>.first_change(_, start, varied, _) returned some(change) {
-      change.request <= request
+    or any Experiment<A>.first_difference(_, start, tried, _) returned some(difference) {
+      difference.request <= request
         and @is_before(start, source, need - 1)
-        and @only_varies(varied, source, need - 1, change.request)
+        and @only_varies(tried, source, need - 1, difference.request)
     }
 }
 
@@ -568,16 +575,16 @@ spec fn Experiment.is_before(self, run: Run<A>, source: Int, position: Int) -> B
 // change to one of them from a position on.
 spec fn Experiment.only_varies(
   self,
-  sources: [Source<A.In>],
-  varied: Int,
+  tried: [Source<A.In>],
+  source: Int,
   position: Int,
   request: Int,
 ) -> Bool {
-  sources.size == @sources.size and every index, source in sources {
-    if index == varied {
-      Size.of(position) is some(count) and source.starts_like(@sources[index], count)
+  tried.size == @sources.size and every index, each in tried {
+    if index == source {
+      Size.of(position) is some(count) and each.starts_like(@sources[index], count)
     } else {
-      @is_lookalike(source, index, request)
+      @is_lookalike(each, index, request)
     }
   }
 }
@@ -585,13 +592,13 @@ spec fn Experiment.only_varies(
 // Whether these are lookalikes of the real sources up to the end of a request, apart from one.
 spec fn Experiment.only_swaps(
   self,
-  sources: [Source<A.In>],
-  swapped: Int,
+  tried: [Source<A.In>],
+  source: Int,
   varied: Source<A.In>,
   request: Int,
 ) -> Bool {
-  sources.size == @sources.size and every index, source in sources {
-    if index == swapped { identical(source, varied) } else { @is_lookalike(source, index, request) }
+  tried.size == @sources.size and every index, each in tried {
+    if index == source { identical(each, varied) } else { @is_lookalike(each, index, request) }
   }
 }
 
@@ -618,15 +625,15 @@ spec fn Experiment.is_unread_change(
   start: Run<A>,
   sources: [Source<A.In>],
   source: Int,
-  change: Change,
+  difference: Difference,
 ) -> Bool {
-  recorded = @steps.get(change.request)?.read.get(source) else return false
-  read = change.read.get(source) else return false
+  recorded = @steps.get(difference.request)?.read.get(source) else return false
+  read = difference.read.get(source) else return false
   any position: Size {
     recorded <= position
       and read <= position
       and @is_before(start, source, position)
-      and @only_varies(sources, source, position, change.request)
+      and @only_varies(sources, source, position, difference.request)
   }
 }
 

@@ -33,9 +33,9 @@ pub type Source<Item: Owned + Copy> {
 
   // A variation leaves no position without an item.
   claim not @alternatives.value.is_empty()
-  claim if @variation is some(varied) {
-    (@items.value is not :listed(items) or varied.position <= items.size)
-      and (varied.change is not :repeat(pattern, _) or not pattern.is_empty())
+  claim if @variation is some(variation) {
+    (@items.value is not :listed(items) or variation.position <= items.size)
+      and (variation.change is not :repeat(pattern, _) or not pattern.is_empty())
   }
 
   // A source is only stretched as far as loose hints allow.
@@ -186,11 +186,14 @@ internal fn Source.variations(
   var values = copy @alternatives.value
   if reuse_items and position > 0 { values.push(@item(position - 1)) }
 
-  var varied = [@changed(position, :end)].list()
-  for value in values { varied.push(@changed(position, :replace(value))) }
-  for value in values { varied.push(@changed(position, :repeat([value], tail_size))) }
-  varied.push(@changed(position, :repeat(@mix(position, tail_size, reuse_items), tail_size)))
-  varied
+  var variations = [@changed(position, :end)].list()
+  for value in values { variations.push(@changed(position, :replace(value))) }
+  for value in values {
+    variations.push(@changed(position, :repeat([value], tail_size)))
+  }
+
+  variations.push(@changed(position, :repeat(@mix(position, tail_size, reuse_items), tail_size)))
+  variations
 }
 
 // This source up to a position, and then just these items.
@@ -287,11 +290,11 @@ internal spec fn Source.length(self) -> Int? {
 
 spec fn Source.unstretched_length(self) -> Int? {
   listed: Int? = if @items.value is :listed(items) { items.size } else { none }
-  varied = @variation else return listed
-  match varied.change {
-    :end => varied.position
-    :replace(_) => listed.map(size => max(size, varied.position + 1))
-    :repeat(_, count) => varied.position + count
+  variation = @variation else return listed
+  match variation.change {
+    :end => variation.position
+    :replace(_) => listed.map(size => max(size, variation.position + 1))
+    :repeat(_, count) => variation.position + count
   }
 }
 
