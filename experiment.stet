@@ -1,8 +1,9 @@
 // Runs an adaptor again on varied input, to find out what its answers depend on.
 
 import ./ledger { Pull }
-import ./run { Adaptor, Answer, Limits, Run, Step, is_faithful, only_learns, record }
-import ./source { Source }
+import ./limits { Limits }
+import ./run { Adaptor, Answer, Run, Step, is_faithful, only_learns, record }
+import ./source { Source, Tail }
 
 // A recorded run, with all that it takes to repeat it.
 pub type Experiment<A: Adaptor> {
@@ -156,15 +157,15 @@ fn Experiment.first_to_need(
     }
 
   var first = to
-  for varied in @sources[source].variations(position, @limits.varied_items, @limits.reuse_items) {
+  for varied in @sources[source].variations(position, @limits.varied_tail()) {
     tried = with_source(@sources, source, varied)
     if @first_difference(start, tried, first) is some(difference) { first = difference.request }
     if first <= from { return from }
 
     // The answers may only have stayed the same because of what the other sources happened to hold.
     strays = @requests_that_stray(start, tried, source, first).filter(request => request >= from)
-    for tail_size in @tail_sizes() {
-      first = @first_among_lookalikes(start, source, varied, strays, tail_size, first)
+    for tail in @limits.lookalike_tails() {
+      first = @first_among_lookalikes(start, source, varied, strays, tail, first)
     }
 
     // A loose hint doesn't settle a size, whether the items are the real ones or a lookalike's.
@@ -199,17 +200,17 @@ fn Experiment.differs_on_short_input(
 
   (step, own) = (@steps[request], @sources[source])
   var short = @ended_where_read(request)
-  for tail in [List<A.In>()].list() + own.alternatives.map(item => [item].list()) {
-    short[source] = own.ending_with(position, tail)
+  for items in [List<A.In>()].list() + own.alternatives.map(item => [item].list()) {
+    short[source] = own.ending_with(position, items)
     if @first_difference(start, short, request + 1) is not none { return true }
 
     // One more item only matters in a source whose size the run could tell.
     for index in sources_measured(start, short, request + 1) {
-      can_grow = if index == source { not tail.is_empty() } else { @is_open(index, request) }
+      can_grow = if index == source { not items.is_empty() } else { @is_open(index, request) }
       if not can_grow { continue }
       for item in @sources[index].alternatives.value {
         longer = if index == source {
-          own.ending_with(position, tail + [item])
+          own.ending_with(position, items + [item])
         } else {
           @sources[index].ending_with(step.read[index], [item])
         }
@@ -256,11 +257,6 @@ fn sources_measured<A: Adaptor>(start: Run<A>, sources: [Source<A.In>], count: S
   measured
 }
 
-// How many items a lookalike goes on for. If the limits ask for none, one is tried as well.
-fn Experiment.tail_sizes(self) -> List<Size> {
-  if @limits.varied_items == 0 { [0, 1] } else { [@limits.varied_items] }
-}
-
 // The first of these requests before `to` by which a varied source has changed an answer among
 // lookalikes of the others, or `to` if there's none.
 fn Experiment.first_among_lookalikes(
@@ -269,7 +265,7 @@ fn Experiment.first_among_lookalikes(
   source: Size,
   varied: Source<A.In>,
   requests: [Size],
-  tail_size: Size,
+  tail: Tail,
   to: Size,
 ) -> Size {
   claim result <= to
@@ -283,7 +279,7 @@ fn Experiment.first_among_lookalikes(
   var next_to_try = 0
   for request in requests {
     if request < next_to_try or request >= to { continue }
-    tried = with_source(@lookalikes(request, tail_size), source, varied)
+    tried = with_source(@lookalikes(request, tail), source, varied)
     difference = @first_difference(start, tried, to) else break
     if difference.request <= request { return request }
 
@@ -324,7 +320,7 @@ fn Experiment.differs_at_other_sizes(
 
   choices = unsettled.map(index => @sources[index].alternatives.size).max() else return false
   for others in [@sources].list()
-      + @tail_sizes().map(tail_size => @lookalikes(request, tail_size)) {
+      + @limits.lookalike_tails().map(tail => @lookalikes(request, tail)) {
     tried = with_source(others, source, varied)
     for choice in 0..choices {
       if @differs_when_stretched(start, tried, unsettled, choice, request) { return true }
@@ -425,14 +421,14 @@ fn Experiment.requests_that_stray(
 // Without them, a zip of two equal lengths would seem to have had no need to look for the end of
 // the first, though it couldn't have known that the other had ended too. If it could tell them
 // apart, a changed answer might be their doing and prove nothing.
-fn Experiment.lookalikes(self, request: Size, tail_size: Size) -> List<Source<A.In>> {
+fn Experiment.lookalikes(self, request: Size, tail: Tail) -> List<Source<A.In>> {
   claim result.size == @sources.size and @may_serve(result)
   claim every index, source in result { @is_lookalike(source, index, request) }
 
   step = @steps[request]
   List.filled_by(@sources.size, index => {
     is_hint_seen = step.hints_seen.has(index)
-    @sources[index].lookalike(step.read[index], is_hint_seen, tail_size, @limits.reuse_items)
+    @sources[index].lookalike(step.read[index], is_hint_seen, tail)
   })
 }
 
@@ -460,7 +456,7 @@ pub fn Experiment.dependent_requests(self, source: Size) -> Set<Size> {
 
   // The first `count` requests read only what the real source shares with the resized one.
   var count = 0
-  for size in 0..=real_size + max(@limits.varied_items, 1) {
+  for size in 0..=real_size + @limits.longest_tail() {
     invariant start.requests_made <= count <= answered.size
     invariant every index in 0..start.requests_made { @steps[index].hints_seen.is_empty() }
     invariant every index in 0..count {

@@ -9,6 +9,7 @@ import ./experiment { Experiment }
 import ./hints
 import ./input
 import ./ledger
+import ./limits
 import ./report
 import ./run
 import ./source
@@ -24,7 +25,7 @@ pub type SizeHint = hints.SizeHint
 // What you check it on.
 pub type Source<Item: Owned + Copy> = source.Source<Item>
 pub type HintKind = hints.HintKind
-pub type Limits = run.Limits
+pub type Limits = limits.Limits
 
 // What you get back.
 pub type Report<Out: Owned> = report.Report<Out>

@@ -3,6 +3,7 @@
 import ./hints { Followed, SizeHint }
 import ./input { CutOff, Input, keeps_limit }
 import ./ledger { Pull }
+import ./limits { Limits }
 import ./source { Source }
 
 // The steps of a sequence adaptor. Its value is its state, and is copied to start each run. The
@@ -17,24 +18,6 @@ pub trait Adaptor: Owned + Copy {
   // Says how many more outputs there will be, given what each source says that it has left. It's
   // asked before every request.
   size_hint(self, _sources: [SizeHint]) -> SizeHint uses nothing { SizeHint {} }
-}
-
-pub data Limits {
-  // How many times to ask an adaptor that hasn't ended. If it's none, that's 100 more than the
-  // number of items in the finite sources.
-  requests: Size? = none,
-  // How many more times to ask once the adaptor has said that it's done.
-  requests_after_end: Size = 2,
-  // How many times one request may pull on endless sources, or on those that have ended.
-  pulls_per_request: Size = 1000,
-  // How many items to add when a source is made longer, to see whether that changes an answer.
-  varied_items: Size = 100,
-  // Whether it's a fault to use up the requests without ending, if no source is endless.
-  must_end: Bool = true,
-  // The longest that a sweep cuts a source to. It tries the whole source too.
-  swept_items: Size = 8,
-  // Whether a varied source may serve its own items again, in other places.
-  reuse_items: Bool = true,
 }
 
 pub type Answer<Out: Owned> = item(Out) | done | cut_off

@@ -19,6 +19,10 @@ type Variation<Item: Owned> { position: Size, change: Change<Item> }
 // A size other than the one that a source's loose hints go by. If it's longer, `last` is added.
 type Stretch<Item: Owned> { size: Size, last: Item }
 
+// How a source goes on past the position where it's varied: for how many items, and whether those
+// may be its own earlier ones as well as its alternatives.
+pub data Tail { size: Size, reuse_items: Bool }
+
 // One sequence of input.
 pub type Source<Item: Owned + Copy> {
   items: Frozen<Items<Item>>,
@@ -171,36 +175,31 @@ internal fn Source.reaches(self, position: Size) -> Bool {
 // Sources that agree with this one before a position. Those that change an answer most often come
 // first. No finite source is made endless, or an adaptor that rightly reads it all would be cut
 // off.
-internal fn Source.variations(
-  self,
-  position: Size,
-  tail_size: Size,
-  reuse_items: Bool,
-) -> List<Source<Item>> {
+internal fn Source.variations(self, position: Size, tail: Tail) -> List<Source<Item>> {
   require @reaches(position)
 
   claim every varied in result { varied.starts_like(self, position) }
-  claim reuse_items or every varied in result { varied.keeps_places(self) }
+  claim tail.reuse_items or every varied in result { varied.keeps_places(self) }
 
   // The item before is for adaptors that look for the end of a run of equal items.
   var values = copy @alternatives.value
-  if reuse_items and position > 0 { values.push(@item(position - 1)) }
+  if tail.reuse_items and position > 0 { values.push(@item(position - 1)) }
 
   var variations = [@changed(position, :end)].list()
   for value in values { variations.push(@changed(position, :replace(value))) }
   for value in values {
-    variations.push(@changed(position, :repeat([value], tail_size)))
+    variations.push(@changed(position, :repeat([value], tail.size)))
   }
 
-  variations.push(@changed(position, :repeat(@mix(position, tail_size, reuse_items), tail_size)))
+  variations.push(@changed(position, :repeat(@mix(position, tail), tail.size)))
   variations
 }
 
 // This source up to a position, and then just these items.
-internal fn Source.ending_with(self, position: Size, tail: [Item]) -> Source<Item> {
+internal fn Source.ending_with(self, position: Size, items: [Item]) -> Source<Item> {
   claim result.starts_like(self, position)
 
-  @changed(position, if tail.is_empty() { :end } else { :repeat(tail, tail.size) })
+  @changed(position, if items.is_empty() { :end } else { :repeat(items, items.size) })
 }
 
 // This source whole or cut short, with a kind of hints.
@@ -233,25 +232,19 @@ internal fn Source.resized(self, size: Size) -> Source<Item> {
 
 // A source that agrees with all that an adaptor has learned about this one, and goes on with other
 // items. Its size only changes if no hint was seen, since the hints go by that.
-internal fn Source.lookalike(
-  self,
-  read: Size,
-  is_hint_seen: Bool,
-  tail_size: Size,
-  reuse_items: Bool,
-) -> Source<Item> {
+internal fn Source.lookalike(self, read: Size, is_hint_seen: Bool, tail: Tail) -> Source<Item> {
   claim result.starts_like(self, read)
   claim if is_hint_seen { result.hints_like(self) }
-  claim reuse_items or result.keeps_places(self)
+  claim tail.reuse_items or result.keeps_places(self)
 
   if not @reaches(read) { return self }
   left = if is_hint_seen and @hint_kind is not :absent and @size() is some(size) {
     size - read
   } else {
-    tail_size
+    tail.size
   }
 
-  @changed(read, :repeat(@mix(read, tail_size, reuse_items), left))
+  @changed(read, :repeat(@mix(read, tail), left))
 }
 
 // This source at another size, with the hints that it has now, or none if they or what has been
@@ -267,11 +260,11 @@ internal fn Source.stretched(self, read: Size, size: Size, choice: Size) -> Sour
   Source { ..self, stretch: Stretch { size, last: @alternatives[choice % @alternatives.size] } }
 }
 
-// The alternatives, and then up to `limit` of this source's first items from before a position, if
-// those may be reused.
-fn Source.mix(self, position: Size, limit: Size, reuse_items: Bool) -> List<Item> {
-  if not reuse_items { return @alternatives.value }
-  @alternatives.value + List.filled_by(min(position, limit), index => @item(index))
+// The alternatives, and then up to a tail's size of this source's first items from before a
+// position, if those may be reused.
+fn Source.mix(self, position: Size, tail: Tail) -> List<Item> {
+  if not tail.reuse_items { return @alternatives.value }
+  @alternatives.value + List.filled_by(min(position, tail.size), index => @item(index))
 }
 
 fn Source.changed(self, position: Size, take change: Change<Item>) -> Source<Item> {
