@@ -159,11 +159,21 @@ fn Experiment.first_to_need(
   var first = to
   for varied in @sources[source].variations(position, @limits.varied_tail()) {
     tried = with_source(@sources, source, varied)
-    if @first_difference(start, tried, first) is some(difference) { first = difference.request }
+    var strays = List<Size>()
+    found = @first_difference(start, tried, first, (request, step) => {
+      if tried.size == 1 { return }
+      if step.answer is :cut_off {
+        // A lookalike is never endless, so among those it might have answered all the rest.
+        for later in max(request, from)..first { strays.push(later) }
+      } else if request >= from and knows_more(step, @steps[request], source) {
+        strays.push(request)
+      }
+    })
+
+    if found is some(difference) { first = difference.request }
     if first <= from { return from }
 
     // The answers may only have stayed the same because of what the other sources happened to hold.
-    strays = @requests_that_stray(start, tried, source, first).filter(request => request >= from)
     for tail in @limits.lookalike_tails() {
       first = @first_among_lookalikes(start, source, varied, strays, tail, first)
     }
@@ -198,21 +208,26 @@ fn Experiment.differs_on_short_input(
     }
   }
 
-  (step, own) = (@steps[request], @sources[source])
+  (read, own) = (@steps[request].read, @sources[source])
   var short = @ended_where_read(request)
   for items in [List<A.In>()].list() + own.alternatives.map(item => [item].list()) {
     short[source] = own.ending_with(position, items)
-    if @first_difference(start, short, request + 1) is not none { return true }
+    var measured = List<Size>()
+    found = @first_difference(start, short, request + 1, (at, step) => {
+      if at == request or step.answer is :cut_off { measured = sources_measured(step, short) }
+    })
+
+    if found is not none { return true }
 
     // One more item only matters in a source whose size the run could tell.
-    for index in sources_measured(start, short, request + 1) {
+    for index in measured {
       can_grow = if index == source { not items.is_empty() } else { @is_open(index, request) }
       if not can_grow { continue }
       for item in @sources[index].alternatives.value {
         longer = if index == source {
           own.ending_with(position, items + [item])
         } else {
-          @sources[index].ending_with(step.read[index], [item])
+          @sources[index].ending_with(read[index], [item])
         }
 
         tried = with_source(short, index, longer)
@@ -242,16 +257,14 @@ fn Experiment.ended_where_read(self, request: Size) -> List<Source<A.In>> {
   })
 }
 
-// The sources whose ends or hints a varied run sees, until it has made `count` requests or been cut
-// off.
-fn sources_measured<A: Adaptor>(start: Run<A>, sources: [Source<A.In>], count: Size) -> List<Size> {
-  var run = start.fork(sources), measured = List<Size>()
-  while run.requests_made < count {
-    if run.request().answer is :cut_off { break }
-  }
-
-  for index, read in run.input.positions_read() {
-    if not sources[index].reaches(read) or run.input.hints_seen.has(index) { measured.push(index) }
+// The sources whose ends or hints a run had seen by this step.
+fn sources_measured<Out: Owned, Item: Owned + Copy>(
+  step: Step<Out>,
+  tried: [Source<Item>],
+) -> List<Size> {
+  var measured = List<Size>()
+  for index, read in step.read {
+    if not tried[index].reaches(read) or step.hints_seen.has(index) { measured.push(index) }
   }
 
   measured
@@ -365,8 +378,10 @@ fn Experiment.differs_when_stretched(
   // Each run comes with how many of its first pulls have already been tried both ways.
   var waiting: List<(List<Source<A.In>>, Size)> = [(longest, 0)]
   while waiting.pop() is some((stretched, settled)) {
-    if @first_difference(start, stretched, request + 1) is not none { return true }
-    for at, pull in pulls_made(start, stretched, request + 1) {
+    var pulls = List<Pull>()
+    found = @first_difference(start, stretched, request + 1, (_, step) => pulls.extend(step.pulls))
+    if found is not none { return true }
+    for at, pull in pulls {
       invariant every entry in waiting { @only_stretches(entry.0, sources, unsettled, request) }
       invariant every entry in waiting { @may_serve(entry.0) }
 
@@ -378,43 +393,6 @@ fn Experiment.differs_when_stretched(
   }
 
   false
-}
-
-// The pulls of a varied run, until it has made `count` requests or been cut off.
-fn pulls_made<A: Adaptor>(start: Run<A>, sources: [Source<A.In>], count: Size) -> List<Pull> {
-  var run = start.fork(sources), pulls = List<Pull>()
-  while run.requests_made < count {
-    step = run.request()
-    pulls.extend(step.pulls)
-    if step.answer is :cut_off { break }
-  }
-
-  pulls
-}
-
-// Which of the first `count` requests a varied run might answer otherwise among lookalikes. Those
-// are the ones by which it knows more of another source than the recorded run did, or has been cut
-// off, since a lookalike is never endless.
-fn Experiment.requests_that_stray(
-  self,
-  start: Run<A>,
-  sources: [Source<A.In>],
-  source: Size,
-  count: Size,
-) -> List<Size> {
-  if sources.size == 1 { return [] }
-
-  var run = start.fork(sources), strays = List<Size>()
-  for request in run.requests_made..count {
-    step = run.request()
-    if step.answer is :cut_off {
-      return strays + List.filled_by(count - request, at => request + at)
-    }
-
-    if knows_more(step, @steps[request], source) { strays.push(request) }
-  }
-
-  strays
 }
 
 // Sources that the adaptor couldn't have told from the real ones, up to the end of a request.
@@ -492,14 +470,18 @@ pub fn Experiment.dependent_requests(self, source: Size) -> Set<Size> {
 }
 
 // Carries a varied run on until it has made `count` requests, and finds the first that's answered
-// differently. Being cut off isn't an answer, so it shows nothing.
+// differently. Being cut off isn't an answer, so it stops the run and shows nothing.
+//
+// `watch` sees each request's number and step, apart from one that differs. So a caller can learn
+// what else is worth trying without making the run again.
 fn Experiment.first_difference(
   self,
   start: Run<A>,
-  sources: [Source<A.In>],
+  tried: [Source<A.In>],
   count: Size,
+  watch: fn(Size, Step<A.Out>) = ignore_step,
 ) -> Difference? {
-  claim before Run<A>.request(run) { identical(run.input.sources, sources) }
+  claim before Run<A>.request(run) { identical(run.input.sources, tried) }
   claim if result is some(difference) {
     start.requests_made <= difference.request < count
       and Run<A>.request.calls.size == difference.request - start.requests_made + 1
@@ -509,17 +491,22 @@ fn Experiment.first_difference(
       and step.read == difference.read
   }
 
-  var run = start.fork(sources)
+  var run = start.fork(tried)
   for request in run.requests_made..count {
     step = run.request()
-    if step.answer is :cut_off { return none }
-    if differs(step.answer, @steps[request].answer) {
+    is_cut_off = step.answer is :cut_off
+    if not is_cut_off and differs(step.answer, @steps[request].answer) {
       return Difference { request, read: step.read }
     }
+
+    watch(request, step)
+    if is_cut_off { break }
   }
 
   none
 }
+
+fn ignore_step<Out: Owned>(_request: Size, _step: Step<Out>) {}
 
 // Whether the limits let the adaptor be run on these sources.
 spec fn Experiment.may_serve(self, sources: [Source<A.In>]) -> Bool {
