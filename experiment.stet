@@ -1,5 +1,6 @@
 // Runs an adaptor again on varied input, to find out what its answers depend on.
 
+import ./checkpoints { Checkpoints }
 import ./ledger { Pull }
 import ./limits { Limits }
 import ./run { Adaptor, Answer, Run, Step, is_faithful, only_learns, record }
@@ -11,8 +12,12 @@ pub type Experiment<A: Adaptor> {
   sources: List<Source<A.In>>,
   limits: Limits,
   pub readonly steps: List<Step<A.Out>>,
+  // How many requests were made before the first that asked for a source's hint.
+  before_hints: Size,
 }
   claim is_faithful(@steps, @sources, @limits.pulls_per_request) and only_learns(@steps)
+  claim @before_hints <= @steps.size
+  claim every index in 0..@before_hints { @steps[index].hints_seen.is_empty() }
 
 // A request that a varied run answered differently, and how far that run had read each source.
 type Difference { request: Size, read: List<Size> }
@@ -27,8 +32,13 @@ pub fn Experiment.new(
     and identical(result.steps, record(adaptor, old sources, limits))
 
   steps = record(adaptor, sources, limits)
-  Experiment { adaptor, sources, limits, steps }
+  before_hints = steps.find_where(step => not step.hints_seen.is_empty()) else steps.size
+  Experiment { adaptor, sources, limits, steps, before_hints }
 }
+
+// Where to fork a run that varies input which this request is the first to read. Forking saves
+// repeating the earlier requests, but a hint tells of unread input, so it can't come after one.
+fn Experiment.fork_point(self, request: Size) -> Size { min(request, @before_hints) }
 
 // For each request that was answered, how many positions of a source the answers up to it needed.
 // A position is only counted once varying the source from there on has changed one of those
@@ -48,20 +58,18 @@ pub fn Experiment.needs(self, source: Size) -> List<Size> {
   // Going backward, a position only matters if it's needed sooner than the ones after it. So for a
   // lazy adaptor, even a variation that changes no answer is only run for a few requests.
   var needs = @immediate_needs(source), soonest = @answered().size
-  var starts: List<Run<A>> = [Run(@adaptor, @sources, @limits)]
+  var checkpoints = Checkpoints(Run(@adaptor, @sources, @limits))
   for reader, step in reverse @answered() {
-    invariant @can_start_from(starts)
     invariant every request, need in needs { @is_shown(source, request, need) }
 
     if needs[reader] > 0 { soonest = reader }
     read = step.read[source]
     for position in reverse @read_before(reader, source)..read {
-      invariant @can_start_from(starts)
       invariant every request, need in needs { @is_shown(source, request, need) }
 
       if soonest == reader { break }
-      @go_back(edit starts, reader)
-      start = starts[starts.size - 1]
+      checkpoints.go_to(@fork_point(reader))
+      start = checkpoints.current()
 
       // The last position's short inputs have been tried already.
       is_immediate =
@@ -90,11 +98,11 @@ fn Experiment.immediate_needs(self, source: Size) -> List<Size> {
   answered = @answered()
   var needs = List<Size>.filled(answered.size, 0), start = Run(@adaptor, @sources, @limits)
   for reader, step in answered {
-    invariant start.requests_made <= reader and @has_seen_no_hint(start)
+    invariant start.requests_made <= @fork_point(reader)
 
     read = step.read[source]
     if read == @read_before(reader, source) { continue }
-    @advance(edit start, reader)
+    start.advance_to(@fork_point(reader))
     if @differs_on_short_input(start, source, read - 1, reader) { needs[reader] = read }
   }
 
@@ -103,39 +111,6 @@ fn Experiment.immediate_needs(self, source: Size) -> List<Size> {
 
 fn Experiment.read_before(self, request: Size, source: Size) -> Size {
   if request == 0 { 0 } else { @steps[request - 1].read[source] }
-}
-
-// Leaves the last of these runs as close to a request as `advance` would. A run can't be undone, so
-// copies are kept at half the way, three quarters and so on, for the earlier requests to start
-// from.
-fn Experiment.go_back(self, edit starts: List<Run<A>>, request: Size) {
-  proved require @can_start_from(starts)
-
-  claim @can_start_from(starts) and starts[starts.size - 1].requests_made <= request
-
-  while starts[starts.size - 1].requests_made > request { _ = starts.pop() }
-  loop {
-    invariant @can_start_from(starts) and starts[starts.size - 1].requests_made <= request
-
-    made = starts[starts.size - 1].requests_made
-    if made == request or not @steps[made].hints_seen.is_empty() { return }
-    var run = starts[starts.size - 1].fork(@sources)
-    @advance(edit run, (made + request + 1) / 2)
-    starts.push(run)
-  }
-}
-
-// Takes a run as close to a request as it can go without learning anything about input that the
-// request is the first to read. Varied runs are forked from there, which saves repeating the rest.
-fn Experiment.advance(self, edit run: Run<A>, request: Size) {
-  claim old run.requests_made <= run.requests_made <= max(request, old run.requests_made)
-  claim every index in old run.requests_made..run.requests_made {
-    index < @steps.size and @steps[index].hints_seen.is_empty()
-  }
-
-  while run.requests_made < request and @steps[run.requests_made].hints_seen.is_empty() {
-    _ = run.request()
-  }
 }
 
 // The first of the requests in from..to that is shown to need a position, or `to` if none is.
@@ -436,7 +411,7 @@ pub fn Experiment.dependent_requests(self, source: Size) -> Set<Size> {
   var count = 0
   for size in 0..=real_size + @limits.longest_tail() {
     invariant start.requests_made <= count <= answered.size
-    invariant every index in 0..start.requests_made { @steps[index].hints_seen.is_empty() }
+    invariant start.requests_made <= @before_hints
     invariant every index in 0..count {
       (@steps[index].read.get(source) else 0) <= min(size, real_size)
     }
@@ -451,7 +426,7 @@ pub fn Experiment.dependent_requests(self, source: Size) -> Set<Size> {
 
     if count == 0 or not answered[count - 1].hints_seen.has(source) { continue }
 
-    @advance(edit start, count - 1)
+    start.advance_to(@fork_point(count - 1))
     tried = with_source(@sources, source, @sources[source].resized(size))
     difference = @first_difference(start, tried, count) else continue
 
@@ -536,15 +511,6 @@ spec fn Experiment.is_shown(self, source: Int, request: Int, need: Int) -> Bool 
         and @is_before(start, source, need - 1)
         and @only_varies(tried, source, need - 1, difference.request)
     }
-}
-
-spec fn Experiment.has_seen_no_hint(self, run: Run<A>) -> Bool {
-  run.requests_made <= @steps.size
-    and every index in 0..run.requests_made { @steps[index].hints_seen.is_empty() }
-}
-
-spec fn Experiment.can_start_from(self, runs: [Run<A>]) -> Bool {
-  not runs.is_empty() and every run in runs { @has_seen_no_hint(run) }
 }
 
 // Whether a run has yet to learn anything about a source from a position on.

@@ -106,6 +106,13 @@ pub fn Run.request(edit self) -> Step<A.Out> {
   }
 }
 
+// Makes the requests that come before this one.
+pub fn Run.advance_to(edit self, request: Size) {
+  claim @requests_made == max(request, old @requests_made)
+
+  while @requests_made < request { _ = @request() }
+}
+
 // Makes requests until the adaptor has ended and been asked again, has been cut off, or has been
 // asked as often as the limits allow.
 pub fn record<A: Adaptor>(
