@@ -30,6 +30,8 @@ fn Experiment.differs_at_other_sizes(
   })
 
   choices = unsettled.map(index => @sources[index].alternatives.size).max() else return false
+
+  // A loose hint doesn't settle a size, whether the items are the real ones or a lookalike's.
   for others in [@sources].list()
       + @limits.lookalike_tails().map(tail => @lookalikes(request, tail)) {
     tried = with_source(others, source, varied)

@@ -2,7 +2,7 @@
 
 part of experiment
 
-// The first of the requests in from..to that is shown to need a position, or `to` if none is.
+// The first of the requests in from..to that is shown to need a position, which `from` read.
 fn Experiment.first_to_need(
   self,
   start: Run<A>,
@@ -10,45 +10,69 @@ fn Experiment.first_to_need(
   position: Size,
   from: Size,
   to: Size,
-) -> Size {
+) -> Size? {
   proved require @is_before(start, source, position)
 
-  claim result >= to
-    or any Experiment<A>.first_difference(_, forked, tried, _) returned some(difference) {
-      difference.request <= result
+  claim if result is some(request) {
+    any Experiment<A>.first_difference(_, forked, tried, _) returned some(difference) {
+      difference.request <= request
         and @is_before(forked, source, position)
         and @only_varies(tried, source, position, difference.request)
     }
+  }
 
   var first = to
   for varied in @sources[source].variations(position, @limits.varied_tail()) {
-    tried = with_source(@sources, source, varied)
-    var strays = List<Size>()
-    found = @first_difference(start, tried, first, (request, step) => {
-      if tried.size == 1 { return }
-      if step.answer is :cut_off {
-        // A lookalike is never endless, so among those it might have answered all the rest.
-        for later in max(request, from)..first { strays.push(later) }
-      } else if request >= from and knows_more(step, @steps[request], source) {
-        strays.push(request)
-      }
-    })
-
-    if found is some(difference) { first = difference.request }
+    first = @first_changed_by(start, source, varied, from, first)
     if first <= from { return from }
+  }
 
-    // The answers may only have stayed the same because of what the other sources happened to hold.
-    for tail in @limits.lookalike_tails() {
-      first = @first_among_lookalikes(start, source, varied, strays, tail, first)
+  if first < to { first } else { none }
+}
+
+// The first request before `to` whose answer a varied source changes, or `to` if there's none.
+// `from` is the request that reads the varied part, so nothing sooner is worth looking for.
+fn Experiment.first_changed_by(
+  self,
+  start: Run<A>,
+  source: Size,
+  varied: Source<A.In>,
+  from: Size,
+  to: Size,
+) -> Size {
+  proved require source < @sources.size
+  proved require @limits.reuse_items or varied.keeps_places(@sources[source])
+
+  claim result <= to
+  claim result == to
+    or any Experiment<A>.first_difference(_, forked, tried, _) returned some(difference) {
+      difference.request <= result
+        and identical(forked, start)
+        and @only_swaps(tried, source, varied, result)
     }
 
-    // A loose hint doesn't settle a size, whether the items are the real ones or a lookalike's.
-    for request in strays {
-      if request >= first { break }
-      if @differs_at_other_sizes(start, source, varied, request) { first = request }
+  // A run has strayed once it knows more of another source than the recorded one did. Its answer
+  // may then only be the same because of what that source happened to hold.
+  var strays = List<Size>()
+  found = @first_difference(start, with_source(@sources, source, varied), to, (request, step) => {
+    if @sources.size == 1 { return }
+    if step.answer is :cut_off {
+      // A lookalike is never endless, so among those it might have answered all the rest.
+      for later in max(request, from)..to { strays.push(later) }
+    } else if request >= from and knows_more(step, @steps[request], source) {
+      strays.push(request)
     }
+  })
 
-    if first == from { break }
+  var first = found?.request else to
+  if strays.is_empty() { return first }
+  for tail in @limits.lookalike_tails() {
+    first = @first_among_lookalikes(start, source, varied, strays, tail, first)
+  }
+
+  for request in strays {
+    if request >= first { break }
+    if @differs_at_other_sizes(start, source, varied, request) { return request }
   }
 
   first
@@ -89,9 +113,7 @@ fn Experiment.first_among_lookalikes(
 }
 
 // Sources that the adaptor couldn't have told from the real ones, up to the end of a request.
-// Without them, a zip of two equal lengths would seem to have had no need to look for the end of
-// the first, though it couldn't have known that the other had ended too. If it could tell them
-// apart, a changed answer might be their doing and prove nothing.
+// If it could tell them apart, a changed answer might be their doing and prove nothing.
 fn Experiment.lookalikes(self, request: Size, tail: Tail) -> List<Source<A.In>> {
   claim result.size == @sources.size and @may_serve(result)
   claim every index, source in result { @is_lookalike(source, index, request) }
