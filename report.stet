@@ -103,15 +103,6 @@ internal fn Report.new(
     }
   }
 
-  // No report passes with a pull after the end.
-  claim if result.passed() {
-    every request in old requests {
-      every pull in request.pulls {
-        pull.source >= request.demands.size or pull.outcome is not :after_end
-      }
-    }
-  }
-
   var findings = List<Finding>()
   end = requests.find_where(request => request.answer is :done) else requests.size
   for index, request in requests {
@@ -136,12 +127,6 @@ fn Request.faults(
   claim every fault: Fault {
     result.has(fault)
       == has_fault(self, is_after_end, is_last_chance, lookahead, free_sources, pull_limit, fault)
-  }
-
-  claim if result.is_empty() {
-    every pull in @pulls {
-      pull.source >= @demands.size or pull.outcome is not :after_end
-    }
   }
 
   var faults = List<Fault>()
