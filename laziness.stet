@@ -10,7 +10,7 @@ import ./hints
 import ./input
 import ./ledger
 import ./limits
-import ./report
+import ./report { Rules }
 import ./run
 import ./source
 import ./sweeps
@@ -74,33 +74,24 @@ pub fn check<A: Adaptor>(
 
   // Nothing is reported that didn't happen.
   spec has_to_end = limits.must_end and every source in sources { source.length() is not none }
+  spec rules = Rules {
+    lookahead,
+    free_sources: result.free_sources,
+    pull_limit: limits.pulls_per_request,
+    has_to_end,
+  }
+
   claim every finding in result.findings {
+    stage = report.stage_of(result.requests, finding.request, rules)
     result.requests.get(finding.request) is some(request)
-      and report.has_fault(
-        request,
-        report.has_ended(result.requests, finding.request),
-        has_to_end and finding.request == result.requests.size - 1,
-        lookahead,
-        result.free_sources,
-        limits.pulls_per_request,
-        finding.fault,
-      )
+      and report.has_fault(request, stage, rules, finding.fault)
   }
 
   // Nor is any fault left out.
   claim every index, request in result.requests {
+    stage = report.stage_of(result.requests, index, rules)
     every fault: Fault {
-      if report.has_fault(
-        request,
-        report.has_ended(result.requests, index),
-        has_to_end and index == result.requests.size - 1,
-        lookahead,
-        result.free_sources,
-        limits.pulls_per_request,
-        fault,
-      ) {
-        result.has(index, fault)
-      }
+      if report.has_fault(request, stage, rules, fault) { result.has(index, fault) }
     }
   }
 
@@ -201,13 +192,12 @@ pub fn check<A: Adaptor>(
   }
 
   are_finite = sources.all(source => source.size() is not none)
-  Report(
-    requests,
+  Report(requests, Rules {
     lookahead,
     free_sources,
-    limits.pulls_per_request,
-    limits.must_end and are_finite,
-  )
+    pull_limit: limits.pulls_per_request,
+    has_to_end: limits.must_end and are_finite,
+  })
 }
 
 // Records a run, and varies each source to see what the answers needed.

@@ -77,29 +77,30 @@ pub fn Report.outputs<Out: Owned + Copy>(self) -> List<Out> {
 // A chart of the demand for each output, followed by the findings and a verdict.
 pub fn Report.chart<Out: Owned + Shown>(self) -> Text { chart.draw(self) }
 
-internal fn Report.new(
-  take requests: List<Request<Out>>,
+// What a run is judged by.
+internal data Rules {
   lookahead: Size,
-  free_sources: [Size],
+  free_sources: List<Size>,
   pull_limit: Size,
   has_to_end: Bool,
-) -> Report<Out> {
-  claim identical(result.requests, old requests) and result.lookahead == lookahead
-  claim result.free_sources == free_sources
+}
+
+// Where a request stands in relation to the adaptor's own end.
+internal type Stage =
+  | running      // The adaptor may go on.
+  | last_chance  // It has to say now that it's done.
+  | ended        // It has said so already.
+
+internal fn Report.new(take requests: List<Request<Out>>, rules: Rules) -> Report<Out> {
+  claim identical(result.requests, old requests) and result.lookahead == rules.lookahead
+  claim result.free_sources == rules.free_sources
 
   // The findings are exactly the faults that the requests have.
   claim every finding in result.findings { finding.request < (old requests).size }
-  claim every index in 0..(old requests).size {
+  claim every index, request in old requests {
     every fault: Fault {
-      result.findings.has(Finding { request: index, fault }) == has_fault(
-        (old requests)[index],
-        has_ended(old requests, index),
-        has_to_end and index == (old requests).size - 1,
-        lookahead,
-        free_sources,
-        pull_limit,
-        fault,
-      )
+      result.has(index, fault)
+        == has_fault(request, stage_of(old requests, index, rules), rules, fault)
     }
   }
 
@@ -108,38 +109,34 @@ internal fn Report.new(
   for index, request in requests {
     invariant every finding in findings { finding.request < index }
 
-    is_last_chance = has_to_end and index == requests.size - 1
-    faults = request.faults(index > end, is_last_chance, lookahead, free_sources, pull_limit)
-    findings.append(faults.map(fault => Finding { request: index, fault }))
+    stage: Stage = if index > end {
+      :ended
+    } else if rules.has_to_end and index == requests.size - 1 {
+      :last_chance
+    } else {
+      :running
+    }
+
+    findings.append(request.faults(stage, rules).map(fault => Finding { request: index, fault }))
   }
 
-  Report { lookahead, free_sources, requests, findings }
+  Report { lookahead: rules.lookahead, free_sources: rules.free_sources, requests, findings }
 }
 
-fn Request.faults(
-  self,
-  is_after_end: Bool,
-  is_last_chance: Bool,
-  lookahead: Size,
-  free_sources: [Size],
-  pull_limit: Size,
-) -> List<Fault> {
-  claim every fault: Fault {
-    result.has(fault)
-      == has_fault(self, is_after_end, is_last_chance, lookahead, free_sources, pull_limit, fault)
-  }
+fn Request.faults(self, stage: Stage, rules: Rules) -> List<Fault> {
+  claim every fault: Fault { result.has(fault) == has_fault(self, stage, rules, fault) }
 
   var faults = List<Fault>()
   if @hint.is_false(@followed) { faults.push(:false_hint(@hint, @followed)) }
-  if @answer is :cut_off { faults.push(:cut_off(pull_limit)) }
-  if @answer is :item(_) and is_after_end { faults.push(:item_after_end) }
+  if @answer is :cut_off { faults.push(:cut_off(rules.pull_limit)) }
+  if @answer is :item(_) and stage is :ended { faults.push(:item_after_end) }
   for source, demand in @demands {
     // An overread belongs to the request that made it, and not to the later ones that use it up.
     has_read = @pulls.any(pull => pull.source == source and pull.outcome is :item(_) | :end)
     if has_read
         and demand.needed is some(needed)
-        and demand.read - needed > lookahead
-        and not free_sources.has(source) {
+        and demand.read - needed > rules.lookahead
+        and not rules.free_sources.has(source) {
       faults.push(:overread(source, demand.read - needed))
     }
 
@@ -148,7 +145,7 @@ fn Request.faults(
     if count > 0 { faults.push(:pull_after_end(source, count)) }
   }
 
-  if @answer is :item(_) and is_last_chance and not is_after_end { faults.push(:no_end) }
+  if @answer is :item(_) and stage is :last_chance { faults.push(:no_end) }
   faults
 }
 
@@ -161,33 +158,35 @@ internal spec fn has_ended<Out: Owned>(requests: [Request<Out>], index: Int) -> 
   any earlier in 0..min(index, requests.size) { requests[earlier].answer is :done }
 }
 
-// What each fault means. A request is the last chance if the adaptor has to have ended by then.
+internal spec fn stage_of<Out: Owned>(requests: [Request<Out>], index: Int, rules: Rules) -> Stage {
+  if has_ended(requests, index) { return :ended }
+  if rules.has_to_end and index == requests.size - 1 { :last_chance } else { :running }
+}
+
+// What each fault means.
 internal spec fn has_fault<Out: Owned>(
   request: Request<Out>,
-  is_after_end: Bool,
-  is_last_chance: Bool,
-  lookahead: Int,
-  free_sources: [Size],
-  pull_limit: Int,
+  stage: Stage,
+  rules: Rules,
   fault: Fault,
 ) -> Bool {
   match fault {
-    :cut_off(limit) => request.answer is :cut_off and limit == pull_limit
+    :cut_off(limit) => request.answer is :cut_off and limit == rules.pull_limit
     :overread(source, ahead) => request.demands.get(source) is some(demand)
       and demand.needed is some(needed)
       and ahead == demand.read - needed
-      and ahead > lookahead
-      and not free_sources.has(source)
+      and ahead > rules.lookahead
+      and not rules.free_sources.has(source)
       and any pull in request.pulls { pull.source == source and pull.outcome is :item(_) | :end }
     :depends_on_unread(source) =>
       request.demands.get(source) is some(demand) and demand.depends_on_unread
     :pull_after_end(source, count) => source < request.demands.size
       and count > 0
       and count == request.pulls.count_of(Pull { source, outcome: :after_end })
-    :item_after_end => is_after_end and request.answer is :item(_)
+    :item_after_end => stage is :ended and request.answer is :item(_)
     :false_hint(hint, followed) =>
       hint == request.hint and followed == request.followed and hint.is_false(followed)
-    :no_end => is_last_chance and not is_after_end and request.answer is :item(_)
+    :no_end => stage is :last_chance and request.answer is :item(_)
   }
 }
 
