@@ -125,6 +125,11 @@ pub fn check<A: Adaptor>(
       count = request.pulls.count(pull => pull.source == at and pull.outcome is :after_end)
       count == 0 or result.has(index, :pull_after_end(at, count))
     }
+  } by {
+    prove every each in 0..sources.size {
+      request.pulls.count(pull => pull.source == each and pull.outcome is :after_end)
+        == request.pulls.count_of(Pull { source: each, outcome: :after_end })
+    }
   }
 
   // So is every item after the adaptor's own end.

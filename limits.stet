@@ -30,6 +30,8 @@ internal fn Limits.varied_tail(self) -> Tail {
 
 // The ways that the other sources go on meanwhile. There's only one, unless `varied_items` is 0.
 internal fn Limits.lookalike_tails(self) -> List<Tail> {
+  claim every tail in result { tail.reuse_items == @reuse_items }
+
   (asked, longest) = (@varied_tail(), @longest_tail())
   if asked.size == longest { [asked] } else { [asked, Tail { ..asked, size: longest }] }
 }

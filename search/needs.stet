@@ -65,7 +65,7 @@ fn Experiment.immediate_needs(self, source: Size) -> List<Size> {
 fn Experiment.add_remaining_needs(self, source: Size, edit needs: List<Size>) {
   claim @only_adds_shown(source, old needs, needs)
 
-  var checkpoints = Checkpoints(Run(@adaptor, @sources, @limits)), deadline = needs.size
+  var checkpoints = Checkpoints(@adaptor, @sources, @limits), deadline = needs.size
   for reader in reverse 0..needs.size {
     invariant @only_adds_shown(source, old needs, needs)
 

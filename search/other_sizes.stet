@@ -14,6 +14,7 @@ fn Experiment.differs_at_other_sizes(
   proved require source < @sources.size
   proved require @limits.reuse_items or varied.keeps_places(@sources[source])
 
+  claim before Run<A>.fork(_, tried) { @may_serve(tried) }
   claim if result {
     any Experiment<A>.first_difference(_, forked, tried, _) returned some(difference) {
       difference.request <= request

@@ -12,6 +12,7 @@ fn Experiment.differs_on_short_input(
   position: Size,
   request: Size,
 ) -> Bool {
+  claim before Run<A>.fork(_, tried) { @may_serve(tried) }
   claim if result {
     any Experiment<A>.first_difference(_, forked, tried, _) returned some(difference) {
       difference.request <= request

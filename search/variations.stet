@@ -13,6 +13,7 @@ fn Experiment.first_to_need(
 ) -> Size? {
   proved require @is_before(start, source, position)
 
+  claim before Run<A>.fork(_, tried) { @may_serve(tried) }
   claim if result is some(request) {
     any Experiment<A>.first_difference(_, forked, tried, _) returned some(difference) {
       difference.request <= request
@@ -24,10 +25,11 @@ fn Experiment.first_to_need(
   var first = to
   for varied in @sources[source].variations(position, @limits.varied_tail()) {
     first = @first_changed_by(start, source, varied, from, first)
-    if first <= from { return from }
+    if first <= from { break }
   }
 
-  if first < to { first } else { none }
+  // A hint can change an earlier answer, but a position isn't needed before it's read.
+  if first < to { max(first, from) } else { none }
 }
 
 // The first request before `to` whose answer a varied source changes, or `to` if there's none.
@@ -54,8 +56,9 @@ fn Experiment.first_changed_by(
   // A run has strayed once it knows more of another source than the recorded one did. Its answer
   // may then only be the same because of what that source happened to hold.
   var strays = List<Size>()
+  has_others = @sources.size > 1
   found = @first_difference(start, with_source(@sources, source, varied), to, (request, step) => {
-    if @sources.size == 1 { return }
+    if not has_others { return }
     if step.answer is :cut_off {
       // A lookalike is never endless, so among those it might have answered all the rest.
       for later in max(request, from)..to { strays.push(later) }
@@ -89,6 +92,8 @@ fn Experiment.first_among_lookalikes(
   tail: Tail,
   to: Size,
 ) -> Size {
+  proved require tail.reuse_items == @limits.reuse_items
+
   claim result <= to
   claim result == to
     or any Experiment<A>.first_difference(_, forked, tried, _) returned some(difference) {
@@ -115,6 +120,8 @@ fn Experiment.first_among_lookalikes(
 // Sources that the adaptor couldn't have told from the real ones, up to the end of a request.
 // If it could tell them apart, a changed answer might be their doing and prove nothing.
 fn Experiment.lookalikes(self, request: Size, tail: Tail) -> List<Source<A.In>> {
+  proved require tail.reuse_items == @limits.reuse_items
+
   claim result.size == @sources.size and @may_serve(result)
   claim every index, source in result { @is_lookalike(source, index, request) }
 
